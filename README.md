@@ -1,0 +1,3 @@
+# The Hidden Mural
+
+An HTTP service where painters design neighboring panels seeing only each other's edges.
