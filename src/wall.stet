@@ -1,0 +1,66 @@
+// A wall: a grid of equal panels, less its doors and windows.
+import json { Json }
+import ./geometry { Rect, Slot, max_panel_length, max_panels_across }
+
+const max_cells = 512 * 512
+
+type PanelCount = Int where 1 <= it <= max_panels_across
+type PanelLength = Int where 3 <= it <= max_panel_length
+type StripDepth = Int where 1 <= it <= 8
+type Openings = List<Rect> where it.size <= 100, "can't number more than 100"
+
+pub data Wall is Json {
+  columns: PanelCount,
+  rows: PanelCount,
+  panel_width: PanelLength,
+  panel_height: PanelLength,
+  strip_depth: StripDepth = 1,  // How many cells of a neighbor an artist sees, in from its edge.
+  openings: Openings = [],      // Doors and windows, which may overlap each other.
+}
+  where columns * panel_width * rows * panel_height <= max_cells,
+    "can't have more than 262,144 cells",
+    2 * strip_depth < min(panel_width, panel_height), "has strips that would show all of a panel",
+    openings.all(opening => {
+      opening.right() <= columns * panel_width and opening.bottom() <= rows * panel_height
+    }), "has an opening that goes past its edge"
+
+pub fn Wall.area(self) -> Rect {
+  Rect { x: 0, y: 0, width: @columns * @panel_width, height: @rows * @panel_height }
+}
+
+pub fn Wall.area_of(self, slot: Slot) -> Rect {
+  Rect {
+    x: slot.column * @panel_width,
+    y: slot.row * @panel_height,
+    width: @panel_width,
+    height: @panel_height,
+  }
+}
+
+pub fn Wall.is_paintable(self, x: Int, y: Int) -> Bool {
+  not @openings.any(opening => opening.has(x, y))
+}
+
+pub fn Wall.paintable_cells(self, area: Rect) -> Int {
+  var count = 0
+  for y in area.y..area.bottom() {
+    for x in area.x..area.right() {
+      if @is_paintable(x, y) { count += 1 }
+    }
+  }
+
+  count
+}
+
+// The slots that need a panel, in reading order. One that's all door or window is left out.
+pub fn Wall.paintable_slots(self) -> List<Slot> {
+  var slots = List<Slot>()
+  for row in 0..@rows {
+    for column in 0..@columns {
+      slot = Slot { column, row }
+      if @paintable_cells(@area_of(slot)) > 0 { slots.push(slot) }
+    }
+  }
+
+  slots
+}
