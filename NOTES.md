@@ -8,6 +8,7 @@ The brief leaves these open. Each has the answer that the service gives today.
 - **May one artist draw two neighboring panels?** No, since they would know more of a neighbor than its strip. So a mural needs at least two artists.
 - **What is a shape?** Cells of one color, other than the background, that touch by a side or a corner.
 - **In what unit is paint counted?** In cells, including the background's. The brief gives no size for a cell.
+- **Who is in the collective?** Everyone with an account, and anyone who can reach the service may make one. An organizer may name any member as an artist, without an invitation.
 - **Who unveils the wall?** Its organizer, once every panel is finished. Until then the organizer sees no more of the drawings than any artist.
 
 ## Rules that must always hold

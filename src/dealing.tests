@@ -25,7 +25,7 @@ fn waves_of(take panels: List<Panel>) -> List<List<Int>> {
   waves
 }
 
-test "three artists draw six panels in two waves" {
+test "three artists take turns at six panels" {
   panels = assign(slots_of(["ooo", "ooo"]), artists(3))
   expect panels.map(panel => panel.artist).join("") == "012120"
   expect waves_of(panels) == [[0, 2], [1, 5], [3], [4]]

@@ -1,25 +1,10 @@
-// These tests run the real server on a simulated network, disk and clock.
+// Tests of the server as a whole. The ones that take `set_up_crew` try every route.
 import server/access_test { Customer }
 import server/request_search
-import server/scenarios { TestClient, anonymous, as_user, day, wait }
-
-fn with_server(scenario: fn()) { scenarios.run(main, scenario) }
-
-fn sign_up(name: Str) -> TestClient {
-  as_user(name).with_login(anonymous().post("/join", "name={name}&password={name}+password", :form))
-}
-
-fn log_in(name: Str) -> TestClient {
-  as_user(name)
-    .with_login(anonymous().post("/login", "name={name}&password={name}+password", :form))
-}
-
-test "only a member can plan a mural" with scenarios {
-  with_server(() => {
-    expect anonymous().post("/murals", `{"title":"River"}`).status() == 401
-    expect sign_up("ann").post("/murals", `{"title":"River"}`).status() == 201
-  })
-}
+import server/scenarios { day, wait }
+import ./samples
+import ./mural { Plan }
+import ./scenes { log_in, plan_mural, sign_up, with_server }
 
 test "an old session needs the password to delete the account" with scenarios {
   with_server(() => {
@@ -30,16 +15,23 @@ test "an old session needs the password to delete the account" with scenarios {
   })
 }
 
-fn set_up_collective(name: Str) -> Customer {
-  (organizer, spare) = (sign_up(name), log_in(name))
-  Customer { people: [organizer], leavers: [(spare, spare.new_request("POST", "/logout", ""))] }
+fn set_up_crew(name: Str) -> Customer {
+  (organizer, spare, artist) = (sign_up(name), log_in(name), sign_up("{name}2"))
+  plan = Plan { ..samples.plan(2, 1), title: "{name}'s wall" }
+  _ = plan_mural(organizer, plan, [organizer.name, artist.name])
+  Customer {
+    people: [organizer, artist],
+    leavers: [(spare, spare.new_request("POST", "/logout", ""))],
+  }
 }
 
-test "each route keeps collectives apart" with scenarios {
+test "each route keeps two murals' crews apart" with scenarios {
   set_time_limit(5m)
-  access_test.run(with_server, set_up_collective)
+
+  // The server's members are one collective, so an organizer may name any of them as an artist.
+  access_test.run(with_server, set_up_crew, [:shared("POST /murals")])
 }
 
 test "no sequence of requests breaks a rule" (seed: request_search.Seed) with scenarios {
-  request_search.run(with_server, seed, set_up_collective)
+  request_search.run(with_server, seed, set_up_crew)
 }

@@ -6,7 +6,7 @@ import ./mural { Mural }
 pub data MuralIndexes { organizer: store.Index<Text> }
 
 pub MuralIndexes is store.Indexes<Text, Mural> {
-  fn add_keys(edit self, _id: Text, mural: Mural) { @organizer.add(mural.organizer) }
+  fn add_keys(edit self, _id: Text, mural: Mural) { @organizer.add(mural.plan.organizer) }
 }
 
 pub type State {
@@ -28,7 +28,7 @@ pub State is saved_state.Stored {
     State { murals } = after  // A new table won't compile until it's listed here.
 
     true_organizer =
-      murals.all_new_values(before.murals, mural => mural.organizer, id => id == tx.user_id)
+      murals.all_new_values(before.murals, mural => mural.plan.organizer, id => id == tx.user_id)
     tx.guard_rule("a mural's organizer is the member who planned it", true_organizer)
 
     tx.guard_rule(

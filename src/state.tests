@@ -1,5 +1,7 @@
 // These tests break each rule in `State.rules` on purpose. The routes never do, so nothing else
 // would notice if a rule were weakened or removed.
+import ./mural { Plan }
+import ./samples
 
 // Returns whether the rules let `user_id` make this edit, when Ann organizes the mural "0".
 fn is_allowed(user_id: Str, make_edit: fn(edit State)) -> Bool {
@@ -12,7 +14,7 @@ fn is_allowed(user_id: Str, make_edit: fn(edit State)) -> Bool {
 }
 
 fn add_mural(edit state: State, organizer: Str, id: Int) {
-  state.murals.put("{id}", Mural { title: "River", organizer })
+  state.murals.put("{id}", Mural(Plan { ..samples.plan(2, 1), organizer }, ["ann", "bo"]))
 }
 
 test "a mural's organizer is the member who planned it" {

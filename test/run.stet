@@ -25,7 +25,11 @@ fn main() {
   login = Login { name: "ann", password: "a long password" }
   token = api.post_json<Joined>("/join", json.encode(login)).token
   api.auth = web.bearer_from_secret(copy token, url)
-  planned = api.post_json<Planned>("/murals", `{"title":"River"}`)
+  _ = api.post_json<Joined>("/join", json.encode(Login { ..login, name: "bo" }))
+  plan: Text = `{"title":"River","artists":["ann","bo"],`
+    + `"wall":{"columns":2,"rows":1,"panel_width":3,"panel_height":3},"palette":[`
+    + `{"symbol":".","name":"white","hex":"#ffffff"},{"symbol":"r","name":"red","hex":"#ff0000"}]}`
+  planned = api.post_json<Planned>("/murals", plan)
   if planned.title != "River" { panic("the mural wasn't planned") }
 
   // On Windows, :term is a kill.

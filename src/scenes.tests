@@ -1,0 +1,28 @@
+// Steps for the tests that run the real server on a simulated network, disk and clock.
+import json
+import server/scenarios { TestClient, anonymous, as_user }
+import ./main
+import ./mural { Plan }
+
+pub fn with_server(scene: fn()) { scenarios.run(main.main, scene) }
+
+pub fn sign_up(name: Str) -> TestClient { enter("/join", name) }
+pub fn log_in(name: Str) -> TestClient { enter("/login", name) }
+
+fn enter(path: Str, name: Str) -> TestClient {
+  as_user(name).with_login(anonymous().post(path, "name={name}&password={name}+password", :form))
+}
+
+pub fn plan_json(plan: Plan, artists: List<Text>) -> Text {
+  json.object()
+    .put("title", plan.title)
+    .put("artists", artists)
+    .put("wall", plan.wall)
+    .put("palette", plan.palette)
+    .finish()
+}
+
+// Returns the new mural's path.
+pub fn plan_mural(organizer: TestClient, plan: Plan, artists: List<Text>) -> Text {
+  "/murals/{organizer.post("/murals", plan_json(plan, artists)).text_at("id")}"
+}
