@@ -46,3 +46,19 @@ pub fn Mural.new(take plan: Plan, artists: [Text]) -> Mural {
   dealing.deal_wave(edit panels)
   Mural { plan, panels, wave: 1 }
 }
+
+// The organizer, and everyone who has a panel.
+pub fn Mural.crew(self) -> Set<Text> {
+  var crew = Set.of(@panels.map(panel => panel.artist))
+  crew.add(@plan.organizer)
+  crew
+}
+
+pub fn Mural.open_panels_of(self, artist: Str) -> List<Int> {
+  var numbers = List<Int>()
+  for number, panel in @panels {
+    if panel.artist == artist and panel.status is :open { numbers.push(number) }
+  }
+
+  numbers
+}

@@ -4,6 +4,7 @@ import json { Json }
 import server/http { Created, Reply, Request, Response, SignedIn }
 import server/members { Members }
 import server/verbs { Verbs }
+import ./access
 import ./dealing { Status }
 import ./geometry { Rect }
 import ./mural { Mural, Plan, Title }
@@ -11,7 +12,12 @@ import ./palette { Palette }
 import ./state { database }
 import ./wall { Wall }
 
-pub fn add_routes(edit router: http.Router<Text>) { router.write("POST /murals", create) }
+pub fn add_routes(edit router: http.Router<Text>) {
+  router.write("POST /murals", create)
+  router.read("GET /murals", list)
+  router.read("GET /murals/:id", show)
+  router.write("DELETE /murals/:id", delete)
+}
 
 // People are shown by name, or as null once they've deleted their account.
 data PanelReply { number: Int, area: Rect, artist: Text?, status: Status }
@@ -65,5 +71,36 @@ fn create(caller: SignedIn<Text>, request: Request, new: NewMural) -> Response {
     id = tx.new_id()
     state.murals.insert(id, mural)
     Created(describe(id, mural, tx.members)).respond()
+  })
+}
+
+type PageSize = Int where 1 <= it <= 200
+data Wanted is http.Query { from: Text = "", limit: PageSize = 50 }
+
+data Summary { id: Text, title: Text, your_open_panels: List<Int> }
+data ListReply { murals: List<Summary>, next: Text? }
+ListReply is Json { writes_null = true }
+
+fn list(caller: SignedIn<Text>, request: Request, wanted: Wanted) -> ListReply {
+  database.read(request, state => {
+    murals = state.murals.all_with_key(it => it.crew, caller.id)
+    page = murals.page(wanted.from, wanted.limit, (id, mural) => {
+      Summary { id, title: mural.plan.title, your_open_panels: mural.open_panels_of(caller.id) }
+    })
+
+    ListReply { murals: page.items, next: page.next }
+  })
+}
+
+fn show(caller: SignedIn<Text>, request: Request, id: Str) -> MuralReply {
+  mural = database.read(request, state => access.visit(state, caller.id, id).mural)
+  describe(id, mural, database.members())
+}
+
+fn delete(caller: SignedIn<Text>, request: Request, id: Str) -> Response {
+  database.write(request, caller, (state, tx) => {
+    access.visit(state, tx.user_id, id).permit_organizing()
+    state.murals.remove(id)
+    http.empty(204)
   })
 }

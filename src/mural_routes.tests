@@ -1,6 +1,6 @@
 import server/scenarios { anonymous }
 import ./samples
-import ./scenes { plan_json, sign_up, with_server }
+import ./scenes { plan_json, plan_mural, sign_up, with_server }
 
 test "planning a mural deals its first wave, around a door" with scenarios {
   with_server(() => {
@@ -25,5 +25,37 @@ test "the artists have to be different members" with scenarios {
 
     twice = ann.post("/murals", plan_json(samples.plan(2, 1), ["ann", "ANN"]))
     expect twice.status() == 400 and twice.text_at("error") == "repeated_artist"
+  })
+}
+
+test "only its crew can find a mural" with scenarios {
+  with_server(() => {
+    (ann, bo, cy, dee) = (sign_up("ann"), sign_up("bo"), sign_up("cy"), sign_up("dee"))
+    mural = plan_mural(ann, samples.plan(2, 1), ["bo", "cy"])
+    expect [ann, bo, cy].all(member => member.get(mural).text_at("organizer") == "ann")
+    expect bo.get("/murals").json_at("murals.0.your_open_panels") == "[0]"
+    expect cy.get("/murals").json_at("murals.0.your_open_panels") == "[]"
+
+    expect dee.get(mural).status() == 404 and dee.get(mural).body == dee.get("/murals/none").body
+    expect dee.get("/murals").int_at("murals.size") == 0
+  })
+}
+
+test "murals are listed a page at a time, oldest first" with scenarios {
+  with_server(() => {
+    (ann, _) = (sign_up("ann"), sign_up("bo"))
+    murals = List.filled_by(3, _ => plan_mural(ann, samples.plan(2, 1), ["ann", "bo"]))
+    rest = ann.get("/murals?from={ann.get("/murals?limit=2").text_at("next")}")
+    expect "/murals/{rest.text_at("murals.0.id")}" == murals[2] and rest.json_at("next") == "null"
+  })
+}
+
+test "only its organizer can delete a mural" with scenarios {
+  with_server(() => {
+    (ann, bo) = (sign_up("ann"), sign_up("bo"))
+    mural = plan_mural(ann, samples.plan(2, 1), ["ann", "bo"])
+    expect bo.delete(mural).text_at("error") == "not_organizer"
+    expect ann.delete(mural).status() == 204
+    expect bo.get(mural).status() == 404
   })
 }

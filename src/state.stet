@@ -3,10 +3,13 @@ import server/saved_state { Tx }
 import server/store
 import ./mural { Mural }
 
-pub data MuralIndexes { organizer: store.Index<Text> }
+pub data MuralIndexes { organizer: store.Index<Text>, crew: store.Index<Text> }
 
 pub MuralIndexes is store.Indexes<Text, Mural> {
-  fn add_keys(edit self, _id: Text, mural: Mural) { @organizer.add(mural.plan.organizer) }
+  fn add_keys(edit self, _id: Text, mural: Mural) {
+    @organizer.add(mural.plan.organizer)
+    for member_id in mural.crew() { @crew.add(member_id) }
+  }
 }
 
 pub type State {
