@@ -16,6 +16,22 @@ pub fn Rect.bottom(self) -> Int { @y + @height }
 
 pub fn Rect.has(self, x: Int, y: Int) -> Bool { @x <= x < @right() and @y <= y < @bottom() }
 
+// Searches in reading order, and returns the cell's x and y.
+pub fn Rect.first_cell_where(self, is_wanted: pure fn(Int, Int) -> Bool) -> (Int, Int)? {
+  claim if result is some((x, y)) { @has(x, y) and is_wanted(x, y) }
+  claim if result is none { every x: Int, y: Int { if @has(x, y) { not is_wanted(x, y) } } }
+
+  for y in @y..@bottom() {
+    invariant every x: Int, above: Int { if @has(x, above) and above < y { not is_wanted(x, above) } }
+    for x in @x..@right() {
+      invariant every left in @x..x { not is_wanted(left, y) }
+      if is_wanted(x, y) { return (x, y) }
+    }
+  }
+
+  none
+}
+
 type GridIndex = Int where 0 <= it < max_panels_across
 
 // A panel's place on the wall, counted in panels.

@@ -7,6 +7,14 @@ pub table Refusal  | status: u16 | message: Literal {
   no_neighbors     | 400         | "The wall needs two paintable panels that share an edge."
   too_many_artists | 400         | "There are more artists than panels to draw."
   not_organizer    | 403         | "Only the mural's organizer may do that."
+  wrong_size | 400 | "The drawing isn't the size of its panel."
+  not_in_palette | 400 | "This cell needs a symbol from the palette."
+  paint_on_opening | 400 | "This cell is a door or a window, so it has to be #."
 }
 
 pub fn Refusal.error(self) -> error.Error { error.new(@status, "{@message}", code: "{self}") }
+
+// For a fault in one cell of the drawing that was sent.
+pub fn Refusal.at_cell(self, across: Int, down: Int) -> error.Error {
+  error.with_field(@error(), "rows[{down}][{across}]")
+}

@@ -1,0 +1,36 @@
+// A rectangle of the wall with its colors: a panel's drawing, a strip of one, or the whole design.
+import server/store
+import ./geometry { Rect }
+import ./palette { Color }
+import ./wall { Wall }
+
+// A cell is none where there's a door or a window.
+pub type Picture { pub readonly area: Rect, pub readonly rows: List<List<Color?>> }
+  claim @rows.size == @area.height
+  claim every row in @rows { row.size == @area.width }
+
+pub Picture is store.Row
+
+// Here and in `at`, x and y count from the wall's corner, and not from the picture's.
+pub fn Picture.of(area: Rect, color_at: pure fn(Int, Int) -> Color?) -> Picture {
+  claim result.area == area
+  claim every x: Int, y: Int { if area.has(x, y) { result.at(x, y) == color_at(x, y) } }
+
+  rows = List.filled_by(area.height, down => {
+    List.filled_by(area.width, across => color_at(area.x + across, area.y + down))
+  })
+
+  Picture { area, rows }
+}
+
+// Returns none outside the picture too.
+pub fn Picture.at(self, x: Int, y: Int) -> Color? {
+  if @area.has(x, y) { @rows[y - @area.y][x - @area.x] } else { none }
+}
+
+// The picture has a color for each of its paintable cells, and for no other.
+pub spec fn Picture.fits(self, wall: Wall) -> Bool {
+  every x: Int, y: Int {
+    if @area.has(x, y) { (@at(x, y) is not none) == wall.is_paintable(x, y) }
+  }
+}
