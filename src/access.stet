@@ -1,5 +1,6 @@
 // Who may do what. Handlers reach a mural through a Visit, and don't test the caller themselves.
 import error
+import ./geometry { Rect }
 import ./mural { Mural }
 import ./refusal { Refusal }
 import ./state { State }
@@ -17,3 +18,18 @@ pub fn visit(state: State, member_id: Str, mural_id: Str) -> Visit {
 pub fn Visit.permit_organizing(self) {
   if @member_id != @mural.plan.organizer { fail Refusal.not_organizer.error() }
 }
+
+// A panel that has been dealt to the caller.
+pub check OwnPanel { pub mural_id: Text, pub mural: Mural, pub number: Int }
+
+pub fn Visit.own_panel(self, number: Int) -> OwnPanel {
+  claim if succeeds { result.mural_id == @mural_id and result.mural == @mural }
+  claim if succeeds { @mural.panels.get(result.number)?.artist == @member_id }
+
+  panel = @mural.panel(number)
+  if panel.artist != @member_id { fail Refusal.not_your_panel.error() }
+  if panel.status is :waiting { fail Refusal.not_dealt.error() }
+  OwnPanel { mural_id: @mural_id, mural: @mural, number }
+}
+
+pub fn OwnPanel.area(self) -> Rect { @mural.plan.wall.area_of(@mural.panels[@number].slot) }

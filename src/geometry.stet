@@ -19,17 +19,42 @@ pub fn Rect.has(self, x: Int, y: Int) -> Bool { @x <= x < @right() and @y <= y <
 // Searches in reading order, and returns the cell's x and y.
 pub fn Rect.first_cell_where(self, is_wanted: pure fn(Int, Int) -> Bool) -> (Int, Int)? {
   claim if result is some((x, y)) { @has(x, y) and is_wanted(x, y) }
-  claim if result is none { every x: Int, y: Int { if @has(x, y) { not is_wanted(x, y) } } }
+  claim if result is none {
+    every x: Int, y: Int {
+      if @has(x, y) { not is_wanted(x, y) }
+    }
+  }
 
   for y in @y..@bottom() {
-    invariant every x: Int, above: Int { if @has(x, above) and above < y { not is_wanted(x, above) } }
+    invariant every x: Int, above: Int {
+      if @has(x, above) and above < y { not is_wanted(x, above) }
+    }
+
     for x in @x..@right() {
       invariant every left in @x..x { not is_wanted(left, y) }
+
       if is_wanted(x, y) { return (x, y) }
     }
   }
 
   none
+}
+
+pub table Side | step_x: Int | step_y: Int {
+  top          | 0           | -1
+  right        | 1           | 0
+  bottom       | 0           | 1
+  left         | -1          | 0
+}
+
+// The band of cells just outside one side of the rectangle.
+pub fn Rect.beyond(self, side: Side, depth: Length) -> Rect {
+  match side {
+    :top => Rect { ..self, y: @y - depth, height: depth }
+    :right => Rect { ..self, x: @right(), width: depth }
+    :bottom => Rect { ..self, y: @bottom(), height: depth }
+    :left => Rect { ..self, x: @x - depth, width: depth }
+  }
 }
 
 type GridIndex = Int where 0 <= it < max_panels_across

@@ -10,11 +10,13 @@ import server/members
 import server/saved_state
 import ./accounts
 import ./mural_routes
+import ./panel_routes
 import ./state { database }
 
 fn add_routes(edit router: http.Router<Text>) {
   accounts.add_routes(edit router)
   mural_routes.add_routes(edit router)
+  panel_routes.add_routes(edit router)
   router.health("/healthz", () => true)
 }
 

@@ -4,7 +4,7 @@ import server/request_search
 import server/scenarios { day, wait }
 import ./samples
 import ./mural { Plan }
-import ./scenes { log_in, plan_mural, sign_up, with_server }
+import ./scenes { draw, log_in, plan_mural, sign_up, with_server }
 
 test "an old session needs the password to delete the account" with scenarios {
   with_server(() => {
@@ -18,7 +18,9 @@ test "an old session needs the password to delete the account" with scenarios {
 fn set_up_crew(name: Str) -> Customer {
   (organizer, spare, artist) = (sign_up(name), log_in(name), sign_up("{name}2"))
   plan = Plan { ..samples.plan(2, 1), title: "{name}'s wall" }
-  _ = plan_mural(organizer, plan, [organizer.name, artist.name])
+  mural = plan_mural(organizer, plan, [organizer.name, artist.name])
+  expect draw(organizer, mural, 0, "... rrr ...").status() == 204
+  expect artist.get("{mural}/panels/1").status() == 200
   Customer {
     people: [organizer, artist],
     leavers: [(spare, spare.new_request("POST", "/logout", ""))],

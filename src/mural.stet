@@ -1,6 +1,8 @@
 // A mural, from its plan to its unveiling. It holds no drawings, so its artists may see all of it.
+import error
 import server/store
 import ./dealing { Panel }
+import ./geometry { Side }
 import ./palette { Palette }
 import ./refusal { Refusal }
 import ./wall { Wall }
@@ -45,6 +47,30 @@ pub fn Mural.new(take plan: Plan, artists: [Text]) -> Mural {
   var panels = dealing.assign(slots, artists)
   dealing.deal_wave(edit panels)
   Mural { plan, panels, wave: 1 }
+}
+
+// Finishes an open panel. If it's the last of its wave, this deals the next one.
+pub fn Mural.finish(edit self, number: Int) {
+  match @panel(number).status {
+    :waiting => fail Refusal.not_dealt.error()
+    :finished => fail Refusal.already_finished.error()
+    :open => @panels[number].status = :finished
+  }
+
+  is_wave_over = not @panels.any(panel => panel.status is :open)
+  if is_wave_over and @panels.any(panel => panel.status is :waiting) {
+    dealing.deal_wave(edit @panels)
+    @wave += 1
+  }
+}
+
+pub fn Mural.panel(self, number: Int) -> Panel { error.found(@panels.get(number)) }
+
+pub fn Mural.neighbor_of(self, number: Int, side: Side) -> Int? {
+  slot = @panels[number].slot
+  @panels.find_where(other => {
+    other.slot.column == slot.column + side.step_x and other.slot.row == slot.row + side.step_y
+  })
 }
 
 // The organizer, and everyone who has a panel.

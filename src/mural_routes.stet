@@ -100,7 +100,7 @@ fn show(caller: SignedIn<Text>, request: Request, id: Str) -> MuralReply {
 fn delete(caller: SignedIn<Text>, request: Request, id: Str) -> Response {
   database.write(request, caller, (state, tx) => {
     access.visit(state, tx.user_id, id).permit_organizing()
-    state.murals.remove(id)
+    state.remove_mural(id)
     http.empty(204)
   })
 }

@@ -14,7 +14,9 @@ pub Picture is store.Row
 // Here and in `at`, x and y count from the wall's corner, and not from the picture's.
 pub fn Picture.of(area: Rect, color_at: pure fn(Int, Int) -> Color?) -> Picture {
   claim result.area == area
-  claim every x: Int, y: Int { if area.has(x, y) { result.at(x, y) == color_at(x, y) } }
+  claim every x: Int, y: Int {
+    if area.has(x, y) { result.at(x, y) == color_at(x, y) }
+  }
 
   rows = List.filled_by(area.height, down => {
     List.filled_by(area.width, across => color_at(area.x + across, area.y + down))

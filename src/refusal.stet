@@ -1,15 +1,19 @@
 // The reasons for refusing a request. A case's name is the error code that the client gets.
 import error
 
-pub table Refusal  | status: u16 | message: Literal {
-  too_few_artists  | 400         | "A mural needs at least two artists."
-  repeated_artist  | 400         | "An artist is named twice."
-  no_neighbors     | 400         | "The wall needs two paintable panels that share an edge."
-  too_many_artists | 400         | "There are more artists than panels to draw."
-  not_organizer    | 403         | "Only the mural's organizer may do that."
-  wrong_size | 400 | "The drawing isn't the size of its panel."
-  not_in_palette | 400 | "This cell needs a symbol from the palette."
-  paint_on_opening | 400 | "This cell is a door or a window, so it has to be #."
+pub table Refusal    | status: u16 | message: Literal {
+  too_few_artists    | 400         | "A mural needs at least two artists."
+  repeated_artist    | 400         | "An artist is named twice."
+  no_neighbors       | 400         | "The wall needs two paintable panels that share an edge."
+  too_many_artists   | 400         | "There are more artists than panels to draw."
+  not_organizer      | 403         | "Only the mural's organizer may do that."
+  wrong_size         | 400         | "The drawing isn't the size of its panel."
+  not_in_palette     | 400         | "This cell needs a symbol from the palette."
+  paint_on_opening   | 400         | "This cell is a door or a window, so it has to be #."
+  line_not_continued | 422         | "This cell has to continue a neighbor's line."
+  not_your_panel     | 403         | "That panel is another artist's."
+  not_dealt          | 409         | "That panel is waiting for its wave."
+  already_finished   | 409         | "That panel is already finished."
 }
 
 pub fn Refusal.error(self) -> error.Error { error.new(@status, "{@message}", code: "{self}") }

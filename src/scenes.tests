@@ -1,6 +1,6 @@
 // Steps for the tests that run the real server on a simulated network, disk and clock.
 import json
-import server/scenarios { TestClient, anonymous, as_user }
+import server/scenarios { Reply, TestClient, anonymous, as_user }
 import ./main
 import ./mural { Plan }
 
@@ -25,4 +25,16 @@ pub fn plan_json(plan: Plan, artists: List<Text>) -> Text {
 // Returns the new mural's path.
 pub fn plan_mural(organizer: TestClient, plan: Plan, artists: List<Text>) -> Text {
   "/murals/{organizer.post("/murals", plan_json(plan, artists)).text_at("id")}"
+}
+
+// Sends a drawing, whose rows are separated by spaces here.
+pub fn draw(artist: TestClient, mural: Str, number: Int, rows: Str) -> Reply {
+  body = json.object().put("rows", rows.words().map(row => copy row)).finish()
+  artist.put("{mural}/panels/{number}", body)
+}
+
+// The status of each panel, separated by spaces.
+pub fn statuses(member: TestClient, mural: Str) -> Text {
+  reply = member.get(mural)
+  List.filled_by(reply.int_at("panels.size"), at => reply.text_at("panels.{at}.status")).join(" ")
 }

@@ -1,6 +1,7 @@
 // The stored data, and the rules that every change to it follows.
 import server/saved_state { Tx }
 import server/store
+import ./drawings { Drawings }
 import ./mural { Mural }
 
 pub data MuralIndexes { organizer: store.Index<Text>, crew: store.Index<Text> }
@@ -14,21 +15,31 @@ pub MuralIndexes is store.Indexes<Text, Mural> {
 
 pub type State {
   pub murals: store.Table<Text, Mural, store.InMemory, MuralIndexes> = store.Table(),
+  pub drawings: Drawings = Drawings(),
 }
 
 pub State is store.Tables
 
 pub const database = saved_state.Database<State>.new()
 
+pub fn State.edit_mural<E>(edit self, id: Str, change: fn(edit Mural) fails E) {
+  if not @murals.update(id, change) { panic("the mural that was just visited is gone") }
+}
+
+pub fn State.remove_mural(edit self, id: Str) {
+  @murals.remove(id)
+  @drawings.remove_mural(id)
+}
+
 pub fn State.remove_member(edit self, edit _tx: Tx, member_id: Str) {
-  for id in @murals.all_with_key(it => it.organizer, member_id).keys() { @murals.remove(id) }
+  for id in @murals.all_with_key(it => it.organizer, member_id).keys() { @remove_mural(id) }
 }
 
 pub State is saved_state.Stored {
   keeps_members = true
 
   fn rules(before: State, after: State, edit tx: Tx) {
-    State { murals } = after  // A new table won't compile until it's listed here.
+    State { murals, drawings: _ } = after  // A new table won't compile until it's listed here.
 
     true_organizer =
       murals.all_new_values(before.murals, mural => mural.plan.organizer, id => id == tx.user_id)

@@ -1,0 +1,49 @@
+// The routes for one panel of a mural.
+import json { Json }
+import server/http { Request, Response, SignedIn }
+import server/verbs { Verbs }
+import ./access
+import ./dealing { Status }
+import ./geometry { Rect, Side }
+import ./notation
+import ./state { database }
+
+pub fn add_routes(edit router: http.Router<Text>) {
+  router.read("GET /murals/:id/panels/:number", show)
+  router.write("PUT /murals/:id/panels/:number", finish)
+}
+
+data StripReply { side: Side, panel: Int, area: Rect, rows: List<Text> }
+data EaselReply is Json { status: Status, area: Rect, rows: List<Text>, strips: List<StripReply> }
+
+fn show(caller: SignedIn<Text>, request: Request, id: Str, number: Int) -> EaselReply {
+  database.read(request, state => {
+    own = access.visit(state, caller.id, id).own_panel(number)
+    easel = state.drawings.easel(own)
+    palette = own.mural.plan.palette
+    strips = easel.strips.map(strip => {
+      rows = notation.write(strip.picture, palette)
+      StripReply { side: strip.side, panel: strip.neighbor, area: strip.picture.area, rows }
+    })
+
+    rows = notation.write(easel.canvas, palette)
+    EaselReply { status: own.mural.panels[number].status, area: own.area(), rows, strips }
+  })
+}
+
+data NewDrawing is Json { rows: List<Text> }
+
+fn finish(
+  caller: SignedIn<Text>,
+  request: Request,
+  id: Str,
+  number: Int,
+  new: NewDrawing,
+) -> Response {
+  database.write(request, caller, (state, tx) => {
+    own = access.visit(state, tx.user_id, id).own_panel(number)
+    state.edit_mural(id, mural => mural.finish(number))
+    state.drawings.add(own, notation.read(new.rows, own.area(), own.mural.plan))
+    http.empty(204)
+  })
+}

@@ -1,0 +1,104 @@
+import tasks
+import server/scenarios
+import ./mural { Plan }
+import ./samples
+import ./scenes { draw, plan_mural, sign_up, statuses, with_server }
+import ./wall { Wall }
+
+test "the next wave is dealt when the last open panel is finished" with scenarios {
+  with_server(() => {
+    (ann, bo, cy) = (sign_up("ann"), sign_up("bo"), sign_up("cy"))
+    mural = plan_mural(ann, samples.plan(3, 1), ["ann", "bo", "cy"])
+    expect draw(ann, mural, 0, "... ... ...").status() == 204
+    expect statuses(bo, mural) == "finished waiting open"
+    expect bo.get("{mural}/panels/1").text_at("error") == "not_dealt"
+    expect draw(bo, mural, 1, "... ... ...").text_at("error") == "not_dealt"
+
+    expect draw(cy, mural, 2, "... ... ...").status() == 204
+    expect statuses(bo, mural) == "finished open finished" and bo.get(mural).int_at("wave") == 2
+  })
+}
+
+test "an artist sees a strip of each finished neighbor, and a sketch of its lines" with scenarios {
+  with_server(() => {
+    (ann, bo) = (sign_up("ann"), sign_up("bo"))
+    wall = Wall { columns: 2, rows: 2, panel_width: 6, panel_height: 5, strip_depth: 2 }
+    mural = plan_mural(ann, Plan { ..samples.plan(2, 2), wall }, ["ann", "bo"])
+    expect ann.get("{mural}/panels/0").json_at("strips") == "[]"
+    expect draw(ann, mural, 0, "bbbbb. bbbbrr bbbb.. r..... .b....").status() == 204
+
+    east = bo.get("{mural}/panels/1")
+    expect east.json_at("rows") == `["......","r.....","......","......","......"]`
+    expect east.json_at("strips")
+      == `[{"side":"left","panel":0,`
+        + `"area":{"x":4,"y":0,"width":2,"height":5},"rows":["b.","rr","..","..",".."]}]`
+    expect draw(bo, mural, 1, "..bbbb r.bbbb .rbbbb ..bbbb ......").status() == 204
+
+    south = bo.get("{mural}/panels/2")
+    expect south.int_at("strips.size") == 1 and south.text_at("strips.0.side") == "top"
+    expect south.json_at("strips.0.rows") == `["r.....",".b...."]`
+    expect draw(bo, mural, 2, ".b.... ..b... rrrrrr rrrrrr rrrrrr").status() == 204
+
+    first = ann.get("{mural}/panels/0")
+    expect first.text_at("status") == "finished" and first.text_at("rows.1") == "bbbbrr"
+    expect first.text_at("strips.0.side") == "right" and first.text_at("strips.1.side") == "bottom"
+    expect first.json_at("strips.0.rows") == `["..","r.",".r","..",".."]`
+    expect first.json_at("strips.1.rows") == `[".b....","..b..."]`
+  })
+}
+
+test "a drawing that drops a line is refused, and its panel stays open" with scenarios {
+  with_server(() => {
+    (ann, bo) = (sign_up("ann"), sign_up("bo"))
+    mural = plan_mural(ann, samples.plan(2, 1), ["ann", "bo"])
+    expect draw(ann, mural, 0, "... rrr ...").status() == 204
+
+    refused = draw(bo, mural, 1, "... .rr ...")
+    expect refused.status() == 422 and refused.text_at("error") == "line_not_continued"
+    expect refused.text_at("field") == "rows[1][0]"
+    expect statuses(bo, mural) == "finished open"
+    expect draw(bo, mural, 1, "... rr. ...").status() == 204
+  })
+}
+
+test "only its artist sees or draws a panel, and not even the organizer" with scenarios {
+  with_server(() => {
+    (ann, bo) = (sign_up("ann"), sign_up("bo"))
+    mural = plan_mural(ann, samples.plan(2, 1), ["bo", "ann"])
+    expect draw(ann, mural, 0, "... ... ...").text_at("error") == "not_your_panel"
+    expect draw(bo, mural, 0, "... .r. ...").status() == 204
+    expect ann.get("{mural}/panels/0").text_at("error") == "not_your_panel"
+    expect ["-1", "2", "one"].all(number => ann.get("{mural}/panels/{number}").status() == 404)
+  })
+}
+
+test "when artists finish together, each panel is drawn once and one wave is dealt" with scenarios {
+  with_server(() => {
+    (ann, bo, cy) = (sign_up("ann"), sign_up("bo"), sign_up("cy"))
+    mural = plan_mural(ann, samples.plan(3, 1), ["ann", "bo", "cy"])
+    replies = simulate(only: [], () => tasks.map_index(3, at => match at {
+      0 => draw(ann, mural, 0, "... ..r ...")
+      1 => draw(ann, mural, 0, "... ..b ...")
+      else => draw(cy, mural, 2, "... ... ...")
+    }))
+
+    (winner, line) = if replies[0].status() == 204 { (0, "r..") } else { (1, "b..") }
+    expect replies[winner].status() == 204 and replies[2].status() == 204
+    expect replies[1 - winner].text_at("error") == "already_finished"
+    expect bo.get(mural).int_at("wave") == 2
+    expect bo.get("{mural}/panels/1").text_at("rows.1") == line
+  })
+}
+
+test "whatever fails, an accepted drawing is kept, and a retry finishes the panel" with scenarios {
+  with_server(() => {
+    (ann, bo) = (sign_up("ann"), sign_up("bo"))
+    mural = plan_mural(ann, samples.plan(2, 1), ["ann", "bo"])
+    retrier = ann.with_header("idempotency-key", "first")
+    reply = simulate(() => draw(retrier, mural, 0, "... rrr ..."))
+    if reply.end is :status(204) { expect statuses(ann, mural) == "finished open" }
+
+    expect draw(retrier, mural, 0, "... rrr ...").status() == 204
+    expect bo.get("{mural}/panels/1").text_at("rows.1") == "r.."
+  })
+}
