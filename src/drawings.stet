@@ -77,3 +77,19 @@ pub fn Drawings.add(edit self, own: OwnPanel, drawing: Picture) {
 pub fn Drawings.remove_mural(edit self, mural_id: Str) {
   _ = @pictures.remove_range(:under(mural_id))
 }
+
+pub fn Drawings.count(self, mural_id: Str) -> Int { @pictures.count_under(mural_id) }
+
+pub type Change = added | edited | removed
+
+// Lets the store's rules judge each change, by its mural and panel, without seeing the drawing.
+pub fn Drawings.all_changes(
+  self,
+  before: Drawings,
+  is_allowed: fn(Str, Int, Change) -> Bool,
+) -> Bool {
+  @pictures.all_changes(before.pictures, ((mural_id, number), was, now) => {
+    change: Change = if was is none { :added } else if now is none { :removed } else { :edited }
+    is_allowed(mural_id, number, change)
+  })
+}

@@ -1,7 +1,8 @@
 // Tests of the server as a whole. The ones that take `set_up_crew` try every route.
 import server/access_test { Customer }
 import server/request_search
-import server/scenarios { day, wait }
+import server/scenarios { anonymous, day, wait }
+import server/two_worlds
 import ./samples
 import ./mural { Plan }
 import ./scenes { draw, log_in, plan_mural, sign_up, with_server }
@@ -36,4 +37,19 @@ test "each route keeps two murals' crews apart" with scenarios {
 
 test "no sequence of requests breaks a rule" (seed: request_search.Seed) with scenarios {
   request_search.run(with_server, seed, set_up_crew)
+}
+
+// Ann draws all but the strip differently in two worlds, and the others then try every route.
+test "neither a neighbor nor the organizer can tell what's beyond the strip" with scenarios {
+  two_worlds.run(with_server, worlds => {
+    (ann, bo, organizer) = (sign_up("ann"), sign_up("bo"), sign_up("olga"))
+    mural = plan_mural(organizer, samples.plan(2, 1), ["ann", "bo"])
+    _ = worlds.secretly_either(
+      owner: ann,
+      outsiders: [bo, organizer, anonymous()],
+      () => draw(ann, mural, 0, "... rrr ..."),
+      () => draw(ann, mural, 0, "bb. bbr bb."),
+    )
+    expect draw(bo, mural, 1, "... ... ...").status() == 422
+  })
 }

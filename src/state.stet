@@ -39,7 +39,31 @@ pub State is saved_state.Stored {
   keeps_members = true
 
   fn rules(before: State, after: State, edit tx: Tx) {
-    State { murals, drawings: _ } = after  // A new table won't compile until it's listed here.
+    State { murals, drawings } = after  // A new table won't compile until it's listed here.
+
+    work_is_kept = murals.all_changes(before.murals, (_, was, now) => match (was, now) {
+      (some(old_mural), some(new_mural)) => keeps_finished_work(old_mural, new_mural)
+      else => true
+    })
+
+    tx.guard_rule("a mural's plan and its finished panels never change", work_is_kept)
+
+    drawings_are_fair = drawings.all_changes(before.drawings, (id, number, change) => match change {
+      :added => before.murals.get(id)?.panels.get(number) is some(panel)
+        and panel.status is :open
+        and panel.artist == tx.user_id
+        and murals.get(id)?.panels.get(number)?.status == :finished
+      :edited => false
+      :removed => not murals.has(id)
+    })
+
+    tx.guard_rule("a drawing is saved once, by its artist, as they finish", drawings_are_fair)
+
+    counts_match = murals.all_changes(before.murals, (id, _, now) => {
+      drawings.count(id) == (now?.panels.count(panel => panel.status is :finished) else 0)
+    })
+
+    tx.guard_rule("there's one drawing for each finished panel", counts_match)
 
     true_organizer =
       murals.all_new_values(before.murals, mural => mural.plan.organizer, id => id == tx.user_id)
@@ -50,5 +74,11 @@ pub State is saved_state.Stored {
       murals.count_by(it => it.organizer, tx.user_id) <= 100,
       message: "You organize too many murals.",
     )
+  }
+}
+
+fn keeps_finished_work(before: Mural, after: Mural) -> Bool {
+  before.plan == after.plan and every number, panel in before.panels {
+    panel.status is not :finished or after.panels.get(number) == panel
   }
 }

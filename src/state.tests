@@ -1,12 +1,15 @@
 // These tests break each rule in `State.rules` on purpose. The routes never do, so nothing else
 // would notice if a rule were weakened or removed.
+import ./access
 import ./mural { Plan }
 import ./samples
 
-// Returns whether the rules let `user_id` make this edit, when Ann organizes the mural "0".
-fn is_allowed(user_id: Str, make_edit: fn(edit State)) -> Bool {
+// Returns whether the rules let `user_id` make this edit. Ann organizes the mural "0", and has
+// finished its first panel. The second is open for Bo.
+fn is_allowed<E>(user_id: Str, make_edit: fn(edit State) fails E) -> Bool {
   var before = State {}
   add_mural(edit before, "ann", 0)
+  finish(edit before, "ann", 0)
   var after = copy before, tx = saved_state.fake_tx(user_id, Moment.epoch())
   make_edit(edit after)
   saved_state.run_rules(before, after, edit tx)
@@ -15,6 +18,47 @@ fn is_allowed(user_id: Str, make_edit: fn(edit State)) -> Bool {
 
 fn add_mural(edit state: State, organizer: Str, id: Int) {
   state.murals.put("{id}", Mural(Plan { ..samples.plan(2, 1), organizer }, ["ann", "bo"]))
+}
+
+fn add_drawing(edit state: State, artist: Str, number: Int, middle: Str = "...") {
+  own = access.visit(state, artist, "0").own_panel(number)
+  state.drawings.add(own, samples.drawn(3 * number, 0, ["...", middle, "..."]))
+}
+
+fn finish(edit state: State, artist: Str, number: Int) {
+  add_drawing(edit state, artist, number)
+  state.edit_mural("0", mural => mural.finish(number))
+}
+
+test "only its artist can finish a panel" {
+  expect is_allowed("bo", state => finish(edit state, "bo", 1))
+  expect not is_allowed("ann", state => finish(edit state, "bo", 1))
+}
+
+test "a panel is finished when its drawing is saved, and only then" {
+  expect not is_allowed("bo", state => add_drawing(edit state, "bo", 1))
+  expect not is_allowed("bo", state => state.edit_mural("0", mural => mural.finish(1)))
+}
+
+test "a finished panel can't be drawn again" {
+  expect not is_allowed("ann", state => {
+    state.drawings.remove_mural("0")
+    add_drawing(edit state, "ann", 0, ".r.")
+  })
+}
+
+test "the plan and a finished panel's artist can't change" {
+  (title, artist) = (each("River", "Sea"), each("ann", "cy"))
+  var remade = Mural(Plan { ..samples.plan(2, 1), title }, [artist, "bo"])
+  remade.finish(0)
+  expect is_allowed("ann", state => state.murals.put("0", remade))
+    == (title == "River" and artist == "ann")
+}
+
+test "drawings are removed with their mural, and only then" {
+  expect is_allowed("ann", state => state.remove_mural("0"))
+  expect not is_allowed("ann", state => state.murals.remove("0"))
+  expect not is_allowed("ann", state => state.drawings.remove_mural("0"))
 }
 
 test "a mural's organizer is the member who planned it" {
