@@ -1,8 +1,8 @@
 // The finished panels' drawings. The table is private, so all that anyone can learn of a drawing
 // comes through this module.
 import server/store
-import ./access { OwnPanel }
-import ./geometry { Rect, Side }
+import ./access { OwnPanel, Visit }
+import ./geometry { Rect, Side, Slot }
 import ./lines
 import ./picture { Picture }
 import ./refusal { Refusal }
@@ -72,6 +72,27 @@ pub fn Drawings.add(edit self, own: OwnPanel, drawing: Picture) {
   }
 
   @pictures.insert((own.mural_id, own.number), drawing)
+}
+
+// Joins the drawings into the whole wall.
+pub fn Drawings.design(self, visit: Visit) -> Picture {
+  claim succeeds == visit.mural.is_unveiled
+  claim if succeeds {
+    result.area == visit.mural.plan.wall.area() and result.fits(visit.mural.plan.wall)
+  }
+
+  if not visit.mural.is_unveiled { fail Refusal.not_unveiled.error() }
+
+  var by_slot = Map<Slot, Picture>()
+  for number, panel in visit.mural.panels {
+    by_slot[panel.slot] = @pictures.get((visit.mural_id, number)) else panic("a drawing is missing")
+  }
+
+  wall = visit.mural.plan.wall
+  Picture.of(wall.area(), (x, y) => {
+    if not wall.is_paintable(x, y) { return none }
+    some(by_slot.get(wall.slot_at(x, y))?.at(x, y) else panic("a paintable cell has no color"))
+  })
 }
 
 pub fn Drawings.remove_mural(edit self, mural_id: Str) {

@@ -12,11 +12,13 @@ import ./accounts
 import ./mural_routes
 import ./panel_routes
 import ./state { database }
+import ./unveiling_routes
 
 fn add_routes(edit router: http.Router<Text>) {
   accounts.add_routes(edit router)
   mural_routes.add_routes(edit router)
   panel_routes.add_routes(edit router)
+  unveiling_routes.add_routes(edit router)
   router.health("/healthz", () => true)
 }
 

@@ -22,6 +22,11 @@ fn set_up_crew(name: Str) -> Customer {
   mural = plan_mural(organizer, plan, [organizer.name, artist.name])
   expect draw(organizer, mural, 0, "... rrr ...").status() == 204
   expect artist.get("{mural}/panels/1").status() == 200
+
+  unveiled = plan_mural(organizer, plan, [organizer.name, artist.name])
+  expect draw(organizer, unveiled, 0, "... rrr ...").status() == 204
+  expect draw(artist, unveiled, 1, "... rrr ...").status() == 204
+  expect organizer.post("{unveiled}/unveiling", "").status() == 200
   Customer {
     people: [organizer, artist],
     leavers: [(spare, spare.new_request("POST", "/logout", ""))],
@@ -51,5 +56,7 @@ test "neither a neighbor nor the organizer can tell what's beyond the strip" wit
       () => draw(ann, mural, 0, "bb. bbr bb."),
     )
     expect draw(bo, mural, 1, "... ... ...").status() == 422
+    expect organizer.post("{mural}/unveiling", "").status() == 409
+    expect bo.post("{mural}/unveiling", "").status() == 403
   })
 }

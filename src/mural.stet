@@ -15,6 +15,7 @@ pub type Mural {
   pub readonly plan: Plan,
   pub readonly panels: List<Panel>,  // A panel's number is its position here.
   pub readonly wave: Int,
+  pub readonly is_unveiled: Bool = false,
 }
   // Two panels that share an edge are never open at once.
   // allow(slow-guard): a wall has at most 1,024 panels.
@@ -33,6 +34,7 @@ pub type Mural {
   // Until every panel is finished, there's one to draw.
   claim @panels.any(panel => panel.status is :open)
     or @panels.all(panel => panel.status is :finished)
+  claim if @is_unveiled { @panels.all(panel => panel.status is :finished) }
 
 pub Mural is store.Row
 
@@ -62,6 +64,11 @@ pub fn Mural.finish(edit self, number: Int) {
     dealing.deal_wave(edit @panels)
     @wave += 1
   }
+}
+
+pub fn Mural.unveil(edit self) {
+  if @panels.any(panel => panel.status is not :finished) { fail Refusal.not_finished.error() }
+  @is_unveiled = true
 }
 
 pub fn Mural.panel(self, number: Int) -> Panel { error.found(@panels.get(number)) }

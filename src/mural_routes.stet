@@ -30,6 +30,7 @@ data MuralReply {
   wall: Wall,
   palette: Palette,
   wave: Int,
+  is_unveiled: Bool,
   panels: List<PanelReply>,
 }
 
@@ -50,6 +51,7 @@ fn describe(id: Str, mural: Mural, people: Members) -> MuralReply {
     wall,
     palette,
     wave: mural.wave,
+    is_unveiled: mural.is_unveiled,
     panels,
   }
 }

@@ -14,6 +14,8 @@ pub table Refusal    | status: u16 | message: Literal {
   not_your_panel     | 403         | "That panel is another artist's."
   not_dealt          | 409         | "That panel is waiting for its wave."
   already_finished   | 409         | "That panel is already finished."
+  not_finished       | 409         | "Some panels aren't finished."
+  not_unveiled       | 409         | "The mural hasn't been unveiled."
 }
 
 pub fn Refusal.error(self) -> error.Error { error.new(@status, "{@message}", code: "{self}") }

@@ -37,11 +37,24 @@ pub fn Wall.area_of(self, slot: Slot) -> Rect {
   }
 }
 
+pub fn Wall.slot_at(self, x: Int, y: Int) -> Slot {
+  Slot { column: x / @panel_width, row: y / @panel_height }
+}
+
 pub fn Wall.is_paintable(self, x: Int, y: Int) -> Bool {
   not @openings.any(opening => opening.has(x, y))
 }
 
+// The number of cells in the area that no door or window covers.
+pub spec fn Wall.uncovered_cells(self, area: Rect) -> Int {
+  range_list(area.y, area.bottom()).sum(y => {
+    range_list(area.x, area.right()).count(x => @is_paintable(x, y))
+  })
+}
+
 pub fn Wall.paintable_cells(self, area: Rect) -> Int {
+  claim result == @uncovered_cells(area)
+
   var count = 0
   for y in area.y..area.bottom() {
     for x in area.x..area.right() {

@@ -1,0 +1,28 @@
+// How much of each color a design needs.
+import ./mural { Plan }
+import ./picture { Picture }
+
+spec fn cells_of_color(design: Picture, color: Int) -> Int {
+  area = design.area
+  range_list(area.y, area.bottom()).sum(y => {
+    range_list(area.x, area.right()).count(x => design.at(x, y) is some(used) and used == color)
+  })
+}
+
+// Returns the number of cells of each color, in the palette's order.
+pub fn count(design: Picture, plan: Plan) -> List<Int> {
+  proved require design.fits(plan.wall)
+  claim result.size == plan.palette.size
+  claim every color, cells in result { cells == cells_of_color(design, color) }
+  claim result.sum() == plan.wall.uncovered_cells(design.area)
+
+  area = design.area
+  var counts = List.filled(plan.palette.size, 0)
+  for y in area.y..area.bottom() {
+    for x in area.x..area.right() {
+      if design.at(x, y) is some(color) { counts[color] += 1 }
+    }
+  }
+
+  counts
+}

@@ -1,0 +1,63 @@
+// The routes for unveiling a finished wall, and for looking at it afterward.
+import json { Json }
+import server/http { Request, SignedIn }
+import server/rules
+import server/verbs { Verbs }
+import ./access
+import ./mural { Mural }
+import ./notation
+import ./paint
+import ./palette { Paint }
+import ./picture { Picture }
+import ./state { database }
+
+pub fn add_routes(edit router: http.Router<Text>) {
+  router.write("POST /murals/:id/unveiling", unveil)
+  router.read("GET /murals/:id/unveiling", show)
+}
+
+data PaintReply { symbol: Text, name: Text, hex: Text, cells: Int }
+
+data Unveiling is Json {
+  title: Text,
+  rows: List<Text>,
+  paintable_cells: Int,
+  paint: List<PaintReply>,
+}
+
+// The reply is worked out after the change, so that other writers don't wait for a large wall.
+// Unveiling twice changes nothing, so a retry needs no idempotency key.
+fn unveil(caller: SignedIn<Text>, request: Request, id: Str) -> Unveiling {
+  database.change(rules.caller(caller), (state, tx) => {
+    access.visit(state, tx.user_id, id).permit_organizing()
+    state.edit_mural(id, mural => mural.unveil())
+  })
+
+  show(caller, request, id)
+}
+
+fn show(caller: SignedIn<Text>, request: Request, id: Str) -> Unveiling {
+  database.read(request, state => {
+    visit = access.visit(state, caller.id, id)
+    describe(state.drawings.design(visit), visit.mural)
+  })
+}
+
+fn describe(design: Picture, mural: Mural) -> Unveiling {
+  spec wall = mural.plan.wall
+  proved require design.area == wall.area() and design.fits(wall)
+  claim result.paintable_cells == wall.uncovered_cells(wall.area())
+  claim result.paint.sum(needed => needed.cells) == result.paintable_cells
+
+  plan = mural.plan
+  counts = paint.count(design, plan)
+  Unveiling {
+    title: plan.title,
+    rows: notation.write(design, plan.palette),
+    paintable_cells: plan.wall.paintable_cells(design.area),
+    paint: List.filled_by(counts.size, color => {
+      Paint { symbol, name, hex } = plan.palette[color]
+      PaintReply { symbol, name, hex, cells: counts[color] }
+    }),
+  }
+}
