@@ -1,6 +1,7 @@
 // The routes for unveiling a finished wall, and for looking at it afterward.
 import json { Json }
 import server/http { Request, SignedIn }
+import server/members { Members }
 import server/rules
 import server/verbs { Verbs }
 import ./access
@@ -9,6 +10,7 @@ import ./notation
 import ./paint
 import ./palette { Paint }
 import ./picture { Picture }
+import ./shapes { Run }
 import ./state { database }
 
 pub fn add_routes(edit router: http.Router<Text>) {
@@ -18,9 +20,18 @@ pub fn add_routes(edit router: http.Router<Text>) {
 
 data PaintReply { symbol: Text, name: Text, hex: Text, cells: Int }
 
+data ShapeReply {
+  symbol: Text,
+  cells: Int,
+  panels: List<Int>,
+  artists: List<Text?>,
+  runs: List<Run>,
+}
+
 data Unveiling is Json {
   title: Text,
   rows: List<Text>,
+  shapes: List<ShapeReply>,
   paintable_cells: Int,
   paint: List<PaintReply>,
 }
@@ -37,13 +48,14 @@ fn unveil(caller: SignedIn<Text>, request: Request, id: Str) -> Unveiling {
 }
 
 fn show(caller: SignedIn<Text>, request: Request, id: Str) -> Unveiling {
+  people = database.members()
   database.read(request, state => {
     visit = access.visit(state, caller.id, id)
-    describe(state.drawings.design(visit), visit.mural)
+    describe(state.drawings.design(visit), visit.mural, people)
   })
 }
 
-fn describe(design: Picture, mural: Mural) -> Unveiling {
+fn describe(design: Picture, mural: Mural, people: Members) -> Unveiling {
   spec wall = mural.plan.wall
   proved require design.area == wall.area() and design.fits(wall)
   claim result.paintable_cells == wall.uncovered_cells(wall.area())
@@ -54,6 +66,13 @@ fn describe(design: Picture, mural: Mural) -> Unveiling {
   Unveiling {
     title: plan.title,
     rows: notation.write(design, plan.palette),
+    shapes: shapes.spanning(design, mural).map(shape => ShapeReply {
+      symbol: plan.palette[shape.color].symbol,
+      cells: shape.cells,
+      panels: shape.panels,
+      artists: shape.artists.map(artist => people.get(artist)?.name),
+      runs: shape.runs,
+    }),
     paintable_cells: plan.wall.paintable_cells(design.area),
     paint: List.filled_by(counts.size, color => {
       Paint { symbol, name, hex } = plan.palette[color]

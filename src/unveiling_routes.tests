@@ -24,7 +24,7 @@ test "the wall stays hidden until it's finished and its organizer unveils it" wi
   })
 }
 
-test "the panels are joined around a door, and the paint is counted" with scenarios {
+test "the panels are joined around a door, with their shapes and paint" with scenarios {
   with_server(() => {
     (ann, bo) = (sign_up("ann"), sign_up("bo"))
     door = Rect { x: 0, y: 2, width: 4, height: 4 }
@@ -38,5 +38,9 @@ test "the panels are joined around a door, and the paint is counted" with scenar
     expect reply.int_at("paintable_cells") == 20 and reply.int_at("paint.0.cells") == 12
     expect reply.json_at("paint.1") == `{"symbol":"r","name":"red","hex":"#d1495b","cells":8}`
     expect reply.int_at("paint.2.cells") == 0
+    expect reply.json_at("shapes")
+      == `[{"symbol":"r","cells":8,"panels":[0,1,2],"artists":["ann","bo"],"runs":[`
+        + `{"x":1,"y":1,"length":4},{"x":4,"y":2,"length":1},`
+        + `{"x":4,"y":3,"length":1},{"x":4,"y":4,"length":2}]}]`
   })
 }
