@@ -1,7 +1,8 @@
 // Signing up, logging in and leaving.
+import error
 import server/account
 import server/http { Anyone, NoLimit, Request, Response, SignedIn }
-import server/members
+import server/members { Members }
 import server/verbs { Verbs }
 import ./state { database, State }
 
@@ -35,4 +36,9 @@ fn log_out(caller: SignedIn<Text>, request: Request) -> Response {
 fn leave(caller: SignedIn<Text>, request: Request) -> Response {
   password = account.password_if_sent(request)
   members.delete_account(request, caller, password, database, password_grace: 600s)
+}
+
+// Finds the member who is named in this field of a request.
+pub fn member_id(people: Members, field: Str, name: Str) -> Text {
+  error.check_field(field, people.by_name(name), "isn't a member's name").id
 }

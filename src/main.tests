@@ -5,7 +5,7 @@ import server/scenarios { anonymous, day, wait }
 import server/two_worlds
 import ./samples
 import ./mural { Plan }
-import ./scenes { draw, log_in, plan_mural, sign_up, with_server }
+import ./scenes { draw, hand_over, log_in, plan_mural, sign_up, with_server }
 
 test "an old session needs the password to delete the account" with scenarios {
   with_server(() => {
@@ -22,6 +22,7 @@ fn set_up_crew(name: Str) -> Customer {
   mural = plan_mural(organizer, plan, [organizer.name, artist.name])
   expect draw(organizer, mural, 0, "... rrr ...").status() == 204
   expect artist.get("{mural}/panels/1").status() == 200
+  expect hand_over(organizer, mural, 1, artist.name).status() == 204
 
   unveiled = plan_mural(organizer, plan, [organizer.name, artist.name])
   expect draw(organizer, unveiled, 0, "... rrr ...").status() == 204
@@ -37,7 +38,10 @@ test "each route keeps two murals' crews apart" with scenarios {
   set_time_limit(5m)
 
   // The server's members are one collective, so an organizer may name any of them as an artist.
-  access_test.run(with_server, set_up_crew, [:shared("POST /murals")])
+  access_test.run(with_server, set_up_crew, [
+    :shared("POST /murals"),
+    :shared_input("PUT /murals/:id/panels/:number/artist", "name"),
+  ])
 }
 
 test "no sequence of requests breaks a rule" (seed: request_search.Seed) with scenarios {
@@ -56,6 +60,8 @@ test "neither a neighbor nor the organizer can tell what's beyond the strip" wit
       () => draw(ann, mural, 0, "bb. bbr bb."),
     )
     expect draw(bo, mural, 1, "... ... ...").status() == 422
+    expect hand_over(organizer, mural, 0, "olga").status() == 409
+    expect hand_over(bo, mural, 0, "bo").status() == 403
     expect organizer.post("{mural}/unveiling", "").status() == 409
     expect bo.post("{mural}/unveiling", "").status() == 403
   })

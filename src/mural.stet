@@ -66,6 +66,14 @@ pub fn Mural.finish(edit self, number: Int) {
   }
 }
 
+// Gives an unfinished panel to another artist, so that one who drops out can't hold up the wall.
+pub fn Mural.hand_over(edit self, number: Int, artist: Str) {
+  panel = @panel(number)
+  if panel.status is :finished { fail Refusal.already_finished.error() }
+  if dealing.has_panel_beside(@panels, artist, panel.slot) { fail Refusal.has_neighbor.error() }
+  @panels[number].artist = artist
+}
+
 pub fn Mural.unveil(edit self) {
   if @panels.any(panel => panel.status is not :finished) { fail Refusal.not_finished.error() }
   @is_unveiled = true

@@ -1,10 +1,10 @@
 // The routes for planning a mural and following its progress.
-import error
 import json { Json }
 import server/http { Created, Reply, Request, Response, SignedIn }
 import server/members { Members }
 import server/verbs { Verbs }
 import ./access
+import ./accounts
 import ./dealing { Status }
 import ./geometry { Rect }
 import ./mural { Mural, Plan, Title }
@@ -56,16 +56,12 @@ fn describe(id: Str, mural: Mural, people: Members) -> MuralReply {
   }
 }
 
-fn member_id(people: Members, field: Str, name: Str) -> Text {
-  error.check_field(field, people.by_name(name), "isn't a member's name").id
-}
-
 data NewMural is Json { title: Title, artists: List<Text>, wall: Wall, palette: Palette }
 
 fn create(caller: SignedIn<Text>, request: Request, new: NewMural) -> Response {
   database.write(request, caller, (state, tx) => {
     artists = List.filled_by(new.artists.size, at => {
-      member_id(tx.members, "artists[{at}]", new.artists[at])
+      accounts.member_id(tx.members, "artists[{at}]", new.artists[at])
     })
 
     plan = Plan { title: new.title, organizer: tx.user_id, wall: new.wall, palette: new.palette }

@@ -3,6 +3,7 @@ import json { Json }
 import server/http { Request, Response, SignedIn }
 import server/verbs { Verbs }
 import ./access
+import ./accounts
 import ./dealing { Status }
 import ./geometry { Rect, Side }
 import ./notation
@@ -11,6 +12,7 @@ import ./state { database }
 pub fn add_routes(edit router: http.Router<Text>) {
   router.read("GET /murals/:id/panels/:number", show)
   router.write("PUT /murals/:id/panels/:number", finish)
+  router.write("PUT /murals/:id/panels/:number/artist", set_artist)
 }
 
 data StripReply { side: Side, panel: Int, area: Rect, rows: List<Text> }
@@ -44,6 +46,23 @@ fn finish(
     own = access.visit(state, tx.user_id, id).own_panel(number)
     state.edit_mural(id, mural => mural.finish(number))
     state.drawings.add(own, notation.read(new.rows, own.area(), own.mural.plan))
+    http.empty(204)
+  })
+}
+
+data NewArtist is Json { name: Text }
+
+fn set_artist(
+  caller: SignedIn<Text>,
+  request: Request,
+  id: Str,
+  number: Int,
+  new: NewArtist,
+) -> Response {
+  database.write(request, caller, (state, tx) => {
+    access.visit(state, tx.user_id, id).permit_organizing()
+    artist = accounts.member_id(tx.members, "name", new.name)
+    state.edit_mural(id, mural => mural.hand_over(number, artist))
     http.empty(204)
   })
 }

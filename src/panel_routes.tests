@@ -2,7 +2,7 @@ import tasks
 import server/scenarios
 import ./mural { Plan }
 import ./samples
-import ./scenes { draw, plan_mural, sign_up, statuses, with_server }
+import ./scenes { draw, hand_over, plan_mural, sign_up, statuses, with_server }
 import ./wall { Wall }
 
 test "the next wave is dealt when the last open panel is finished" with scenarios {
@@ -100,5 +100,42 @@ test "whatever fails, an accepted drawing is kept, and a retry finishes the pane
 
     expect draw(retrier, mural, 0, "... rrr ...").status() == 204
     expect bo.get("{mural}/panels/1").text_at("rows.1") == "r.."
+  })
+}
+
+test "the organizer hands a panel to a newcomer, and its artist leaves the crew" with scenarios {
+  with_server(() => {
+    (ann, bo, cy) = (sign_up("ann"), sign_up("bo"), sign_up("cy"))
+    mural = plan_mural(ann, samples.plan(2, 1), ["bo", "ann"])
+    expect hand_over(bo, mural, 0, "cy").text_at("error") == "not_organizer"
+    expect hand_over(ann, mural, 0, "nobody").text_at("field") == "name"
+    expect hand_over(ann, mural, 0, "ann").text_at("error") == "has_neighbor"
+    expect hand_over(ann, mural, 2, "cy").status() == 404
+    expect hand_over(ann, mural, 0, "cy").status() == 204
+
+    expect bo.get(mural).status() == 404 and bo.get("/murals").int_at("murals.size") == 0
+    expect draw(cy, mural, 0, "... ... ...").status() == 204
+    expect hand_over(ann, mural, 0, "bo").text_at("error") == "already_finished"
+  })
+}
+
+test "a panel that's handed over as it's finished is only seen by one artist" with scenarios {
+  with_server(() => {
+    (ann, bo, cy) = (sign_up("ann"), sign_up("bo"), sign_up("cy"))
+    mural = plan_mural(ann, samples.plan(2, 1), ["bo", "ann"])
+    outcome = simulate(
+      only: [],
+      () => tasks.all(
+        () => draw(bo, mural, 0, "... .r. ...").status(),
+        () => hand_over(ann, mural, 0, "cy").status(),
+      ),
+    )
+
+    seen = cy.get("{mural}/panels/0")
+    if outcome == (204, 409) {
+      expect seen.status() == 404
+    } else {
+      expect outcome == (404, 204) and seen.text_at("rows.1") == "..."
+    }
   })
 }

@@ -16,6 +16,7 @@ pub table Refusal    | status: u16 | message: Literal {
   already_finished   | 409         | "That panel is already finished."
   not_finished       | 409         | "Some panels aren't finished."
   not_unveiled       | 409         | "The mural hasn't been unveiled."
+  has_neighbor       | 409         | "That artist has a panel next to this one."
 }
 
 pub fn Refusal.error(self) -> error.Error { error.new(@status, "{@message}", code: "{self}") }

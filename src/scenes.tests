@@ -38,3 +38,7 @@ pub fn statuses(member: TestClient, mural: Str) -> Text {
   reply = member.get(mural)
   List.filled_by(reply.int_at("panels.size"), at => reply.text_at("panels.{at}.status")).join(" ")
 }
+
+pub fn hand_over(organizer: TestClient, mural: Str, number: Int, name: Str) -> Reply {
+  organizer.put("{mural}/panels/{number}/artist", json.object().put("name", name).finish())
+}
