@@ -1,5 +1,6 @@
 // Who may do what. Handlers reach a mural through a Visit, and don't test the caller themselves.
 import error
+import server/members { Members }
 import ./geometry { Rect }
 import ./mural { Mural }
 import ./refusal { Refusal }
@@ -15,8 +16,12 @@ pub fn visit(state: State, member_id: Str, mural_id: Str) -> Visit {
   Visit { mural_id, mural, member_id }
 }
 
-pub fn Visit.permit_organizing(self) {
-  if @member_id != @mural.plan.organizer { fail Refusal.not_organizer.error() }
+// Once the organizer has deleted their account, any of the crew may stand in for them.
+pub fn Visit.permit_organizing(self, people: Members) {
+  organizer = @mural.plan.organizer
+  if @member_id != organizer and people.get(organizer) is not none {
+    fail Refusal.not_organizer.error()
+  }
 }
 
 // A panel that has been dealt to the caller.

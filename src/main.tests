@@ -7,15 +7,6 @@ import ./samples
 import ./mural { Plan }
 import ./scenes { draw, hand_over, log_in, plan_mural, sign_up, with_server }
 
-test "an old session needs the password to delete the account" with scenarios {
-  with_server(() => {
-    ann = sign_up("ann")
-    wait(day)
-    expect ann.delete("/me").status() == 403
-    expect ann.call("DELETE", "/me", `{"password":"ann password"}`).status() == 204
-  })
-}
-
 fn set_up_crew(name: Str) -> Customer {
   (organizer, spare, artist) = (sign_up(name), log_in(name), sign_up("{name}2"))
   plan = Plan { ..samples.plan(2, 1), title: "{name}'s wall" }

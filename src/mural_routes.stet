@@ -97,7 +97,7 @@ fn show(caller: SignedIn<Text>, request: Request, id: Str) -> MuralReply {
 
 fn delete(caller: SignedIn<Text>, request: Request, id: Str) -> Response {
   database.write(request, caller, (state, tx) => {
-    access.visit(state, tx.user_id, id).permit_organizing()
+    access.visit(state, tx.user_id, id).permit_organizing(tx.members)
     state.remove_mural(id)
     http.empty(204)
   })

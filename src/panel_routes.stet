@@ -60,7 +60,7 @@ fn set_artist(
   new: NewArtist,
 ) -> Response {
   database.write(request, caller, (state, tx) => {
-    access.visit(state, tx.user_id, id).permit_organizing()
+    access.visit(state, tx.user_id, id).permit_organizing(tx.members)
     artist = accounts.member_id(tx.members, "name", new.name)
     state.edit_mural(id, mural => mural.hand_over(number, artist))
     http.empty(204)

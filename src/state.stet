@@ -31,8 +31,14 @@ pub fn State.remove_mural(edit self, id: Str) {
   @drawings.remove_mural(id)
 }
 
-pub fn State.remove_member(edit self, edit _tx: Tx, member_id: Str) {
-  for id in @murals.all_with_key(it => it.organizer, member_id).keys() { @remove_mural(id) }
+// A mural is shared work, so it's kept until the last of its crew has deleted their account.
+pub fn State.remove_member(edit self, edit tx: Tx, member_id: Str) {
+  var abandoned = List<Text>()
+  for row in @murals.all_with_key(it => it.crew, member_id) {
+    if row.value().crew().all(id => tx.members.get(id) is none) { abandoned.push(row.key()) }
+  }
+
+  for id in abandoned { @remove_mural(id) }
 }
 
 pub State is saved_state.Stored {

@@ -40,7 +40,7 @@ data Unveiling is Json {
 // Unveiling twice changes nothing, so a retry needs no idempotency key.
 fn unveil(caller: SignedIn<Text>, request: Request, id: Str) -> Unveiling {
   database.change(rules.caller(caller), (state, tx) => {
-    access.visit(state, tx.user_id, id).permit_organizing()
+    access.visit(state, tx.user_id, id).permit_organizing(tx.members)
     state.edit_mural(id, mural => mural.unveil())
   })
 

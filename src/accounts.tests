@@ -1,0 +1,37 @@
+import server/scenarios { becomes_true, day, stored_rows, wait }
+import ./samples
+import ./scenes { draw, hand_over, plan_mural, sign_up, with_server }
+
+test "an old session needs the password to delete the account" with scenarios {
+  with_server(() => {
+    ann = sign_up("ann")
+    wait(day)
+    expect ann.delete("/me").status() == 403
+    expect ann.call("DELETE", "/me", `{"password":"ann password"}`).status() == 204
+  })
+}
+
+test "a mural outlives its organizer, and goes with the last of its crew" with scenarios {
+  with_server(() => {
+    (ann, bo, cy) = (sign_up("ann"), sign_up("bo"), sign_up("cy"))
+    mural = plan_mural(ann, samples.plan(3, 1), ["ann", "bo"])
+    expect draw(ann, mural, 0, "... rrr ...").status() == 204
+    expect ann.delete("/me").status() == 204
+    wait(1m)
+
+    // Whoever takes her name gets nothing of hers.
+    expect sign_up("ann").get("{mural}/panels/0").status() == 404
+    expect bo.get(mural).json_at("organizer") == "null"
+
+    expect hand_over(bo, mural, 2, "cy").status() == 204
+    expect draw(bo, mural, 1, "... rrr ...").status() == 204
+    expect draw(cy, mural, 2, "... rrr ...").status() == 204
+    expect cy.post("{mural}/unveiling", "").json_at("shapes.0.artists") == `[null,"bo","cy"]`
+
+    expect bo.delete("/me").status() == 204
+    wait(1m)
+    expect cy.get("{mural}/unveiling").status() == 200 and stored_rows("murals").size == 1
+    expect cy.delete("/me").status() == 204
+    expect becomes_true(1m, () => stored_rows("murals").is_empty())
+  })
+}
