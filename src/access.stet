@@ -11,6 +11,9 @@ pub check Visit { pub mural_id: Text, pub mural: Mural, pub member_id: Text }
 
 // Anyone outside the crew gets 404, as if the mural didn't exist.
 pub fn visit(state: State, member_id: Str, mural_id: Str) -> Visit {
+  claim if succeeds { result.member_id == member_id }
+  claim if succeeds { state.murals.row(result.mural_id) == result.mural }
+
   mural = error.found(state.murals.get(mural_id))
   if not mural.crew().has(member_id) { fail error.not_found() }
   Visit { mural_id, mural, member_id }

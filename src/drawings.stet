@@ -32,6 +32,12 @@ spec fn is_along_edge(part: Rect, panel: Rect, depth: Int) -> Bool {
 pub fn Drawings.easel(self, own: OwnPanel) -> Easel {
   claim every strip in result.strips { @is_only_an_edge(strip, own) }
 
+  // The canvas tells the artist nothing that the strips don't.
+  claim result.canvas == match @pictures.row((own.mural_id, own.number)) {
+    some(drawing) => drawing
+    none => lines.sketch(own.mural.plan.wall, own.area(), pictures_of(result.strips))
+  }
+
   strips = @strips(own)
   canvas = @pictures.get((own.mural_id, own.number))
     else lines.sketch(own.mural.plan.wall, own.area(), pictures_of(strips))

@@ -37,6 +37,17 @@ pub fn Wall.area_of(self, slot: Slot) -> Rect {
   }
 }
 
+// The rules about neighbors rest on `Slot.touches`, so this ties it to the cells of the wall.
+pub proof fn touching_is_sharing_an_edge(wall: Wall, first: Slot, second: Slot) {
+  claim first.touches(second) == share_an_edge(wall.area_of(first), wall.area_of(second))
+}
+
+spec fn share_an_edge(a: Rect, b: Rect) -> Bool {
+  side_by_side = (a.right() == b.x or b.right() == a.x) and a.y < b.bottom() and b.y < a.bottom()
+  stacked = (a.bottom() == b.y or b.bottom() == a.y) and a.x < b.right() and b.x < a.right()
+  side_by_side or stacked
+}
+
 pub fn Wall.slot_at(self, x: Int, y: Int) -> Slot {
   Slot { column: x / @panel_width, row: y / @panel_height }
 }

@@ -1,0 +1,90 @@
+// Plays whole murals at random, and judges them by the cells that the artists meant to paint.
+import random { Rng }
+import ./mural { Mural, Plan }
+import ./paint
+import ./palette { Color }
+import ./samples
+import ./state { State }
+import ./wall { Wall }
+
+type Painted = Map<(Int, Int), Color>
+
+fn random_wall(edit rng: Rng) -> Wall {
+  (columns, rows, strip_depth) = (2 + rng.below(3), 1 + rng.below(3), 1 + rng.below(2))
+  panel_width = 2 * strip_depth + 1 + rng.below(2)
+  panel_height = 2 * strip_depth + 1 + rng.below(2)
+  (width, height) = (columns * panel_width, rows * panel_height)
+
+  var openings = List<Rect>()
+  for _ in 0..rng.below(3) {
+    (x, y) = (rng.below(width), rng.below(height))
+    openings.push(Rect { x, y, width: 1 + rng.below(width - x), height: 1 + rng.below(height - y) })
+  }
+
+  Wall { columns, rows, panel_width, panel_height, strip_depth, openings }
+}
+
+fn note_cells(edit painted: Painted, picture: Picture) {
+  for down, row in picture.rows {
+    for across, cell in row {
+      if cell is some(color) {
+        painted[(picture.area.x + across, picture.area.y + down)] = color
+      }
+    }
+  }
+}
+
+// The painted cells from which a straight walk of `depth` steps ends in the area.
+fn cells_near(take painted: Painted, area: Rect, depth: Int) -> Painted {
+  painted.retain(((x, y), _) => {
+    [-depth, depth].any(step => area.has(x + step, y) or area.has(x, y + step))
+  })
+
+  painted
+}
+
+// Continues one of the lines that reach each cell, and paints the other cells at random.
+fn random_drawing(edit rng: Rng, canvas: Picture, painted: Painted) -> Picture {
+  var cells = Painted()
+  note_cells(edit cells, canvas)
+  for (x, y) in cells.keys() {
+    around = [(x - 1, y), (x + 1, y), (x, y - 1), (x, y + 1)]
+    arriving = around.filter_map(place => copy painted.get(place)).filter(color => color != 0)
+    cells[(x, y)] = rng.choice(arriving) else u8(rng.below(3))
+  }
+
+  Picture.of(canvas.area, (x, y) => cells.get((x, y)))
+}
+
+test "artists see exactly the strips, and the design is what they drew" (seed: u64) {
+  var rng = random.new(seed), state = State {}, painted = Painted()
+  plan = Plan { ..samples.plan(2, 1), wall: random_wall(edit rng) }
+  artists: List<Text> = ["ann", "bo", "cy", "dee"]
+  planned = Mural(plan, artists[..2 + rng.below(3)]) catch e {
+    expect e.code == "no_neighbors" or e.code == "too_many_artists"
+    return
+  }
+
+  state.murals.insert("wall", planned)
+  for _ in planned.panels {
+    panels = access.visit(state, "ann", "wall").mural.panels
+    number = panels.find_last_where(panel => panel.status is :open) else panic("nothing is open")
+    own = access.visit(state, panels[number].artist, "wall").own_panel(number)
+    easel = state.drawings.easel(own)
+
+    var shown = Painted()
+    for strip in easel.strips { note_cells(edit shown, strip.picture) }
+    expect shown == cells_near(painted, own.area(), plan.wall.strip_depth)
+
+    drawing = random_drawing(edit rng, easel.canvas, painted)
+    state.drawings.add(own, drawing)
+    state.edit_mural("wall", mural => mural.finish(number))
+    note_cells(edit painted, drawing)
+  }
+
+  state.edit_mural("wall", mural => mural.unveil())
+  design = state.drawings.design(access.visit(state, "ann", "wall"))
+  var unveiled = Painted()
+  note_cells(edit unveiled, design)
+  expect unveiled == painted and paint.count(design, plan).sum() == painted.size
+}
