@@ -1,13 +1,24 @@
-// Runs the built server, whose path is in PROGRAM, on real sockets and files.
+// Paints the largest wall on the built server, whose path is in PROGRAM, and then kills the server
+// to see that the mural is really on the disk.
 import exec
 import json { Json }
 import settings
 import unix
 import web
 
+const panels_across = 32
+const panel_length = 16
+const windows = 100
+
 data Login is Json { name: Text, password: Text }
 data Joined is Json { token: Text }
-data Planned is Json { title: Text }
+data Rect is Json { x: Int, y: Int, width: Int, height: Int }
+data Paint is Json { symbol: Text, name: Text, hex: Text }
+data Panel { number: Int, artist: Text, status: Text }
+data Mural is Json { id: Text, panels: List<Panel> }
+data Easel is Json { area: Rect, rows: List<Text> }
+data Count { cells: Int }
+data Unveiling is Json { rows: List<Text>, shapes: List<Count>, paint: List<Count> }
 
 // Starts the server, and waits until it says that it's ready.
 fn start() -> exec.Child {
@@ -18,19 +29,78 @@ fn start() -> exec.Child {
   server
 }
 
+fn plan() -> Text {
+  openings = List.filled_by(windows, at => Rect { x: 5 * at + 3, y: 8, width: 1, height: 1 })
+  wall = json.object()
+    .put("columns", panels_across)
+    .put("rows", panels_across)
+    .put("panel_width", panel_length)
+    .put("panel_height", panel_length)
+    .put("strip_depth", 7)
+    .put("openings", openings)
+
+  palette: List<Paint> = [
+    Paint { symbol: ".", name: "white", hex: "#ffffff" },
+    Paint { symbol: "r", name: "red", hex: "#ff0000" },
+    Paint { symbol: "b", name: "blue", hex: "#0000ff" },
+  ]
+
+  artists: List<Text> = ["ann", "bo"]
+  json.object()
+    .put("title", "Checks")
+    .put("artists", artists)
+    .object("wall", wall)
+    .put("palette", palette)
+    .finish()
+}
+
+// A checkerboard that's mirrored at each seam. Its two shapes span the wall, in the most runs.
+fn checks(easel: Easel) -> List<Text> {
+  List.filled_by(panel_length, down => {
+    var row = ""
+    for across, symbol in easel.rows[down].bytes {
+      square = across + down + (easel.area.x + easel.area.y) / panel_length
+      row.push(if symbol == '#' { symbol } else { "rb"[square % 2] })
+    }
+
+    row
+  })
+}
+
 fn main() {
   url = settings.url("URL") else panic("URL isn't set")
-  var api = web.Client { site: web.site(url) }
+  var server = start(), artists = Map<Text, web.Client>()
+  for name in ["ann", "bo"] {
+    var client = web.Client { site: web.site(url) }
+    login = json.encode(Login { name, password: "a long password" })
+    client.auth = web.bearer_from_secret(client.post_json<Joined>("/join", login).token, url)
+    artists[name] = client
+  }
+
+  organizer = artists["ann"]
+  var mural = organizer.post_json<Mural>("/murals", plan())
+  while mural.panels.any(panel => panel.status == "open") {
+    for panel in mural.panels.filter(panel => panel.status == "open") {
+      path: Url = "/murals/{mural.id}/panels/{panel.number}"
+      artist = artists[panel.artist]
+      drawing = json.object().put("rows", checks(artist.get_json<Easel>(path))).finish()
+      _ = artist.request(path, web.Request { method: "PUT", body: :json(drawing) })
+    }
+
+    mural = organizer.get_json<Mural>("/murals/{mural.id}")
+  }
+
+  unveiling: Url = "/murals/{mural.id}/unveiling"
+  wall = organizer.post(unveiling, :empty).parse_json<Unveiling>()
+  paintable = (panels_across * panel_length).pow(2) - windows
+  if wall.paint.sum(paint => paint.cells) != paintable { panic("the paint doesn't add up") }
+  if wall.shapes.size != 2 or wall.shapes.sum(shape => shape.cells) != paintable {
+    panic("the two shapes weren't traced whole")
+  }
+
+  _ = exec.stop(server, :kill, 0s)
   server = start()
-  login = Login { name: "ann", password: "a long password" }
-  token = api.post_json<Joined>("/join", json.encode(login)).token
-  api.auth = web.bearer_from_secret(copy token, url)
-  _ = api.post_json<Joined>("/join", json.encode(Login { ..login, name: "bo" }))
-  plan: Text = `{"title":"River","artists":["ann","bo"],`
-    + `"wall":{"columns":2,"rows":1,"panel_width":3,"panel_height":3},"palette":[`
-    + `{"symbol":".","name":"white","hex":"#ffffff"},{"symbol":"r","name":"red","hex":"#ff0000"}]}`
-  planned = api.post_json<Planned>("/murals", plan)
-  if planned.title != "River" { panic("the mural wasn't planned") }
+  if artists["bo"].get_json<Unveiling>(unveiling) != wall { panic("the mural has changed") }
 
   // On Windows, :term is a kill.
   stopped = exec.stop(server, :term, 10s)
