@@ -1,9 +1,11 @@
 // Signing up, logging in and leaving.
 import error
+import json { Json }
 import server/account
 import server/http { Anyone, NoLimit, Request, Response, SignedIn }
 import server/members { Members }
 import server/verbs { Verbs }
+import ./refusal { Refusal }
 import ./state { database, State }
 
 pub fn add_routes(edit router: http.Router<Text>) {
@@ -19,9 +21,17 @@ pub fn add_routes(edit router: http.Router<Text>) {
   members.on_removed(edit router, database, State.remove_member)
 }
 
+data NewMember is Json { name: Text, password: account.Password }
+
 // server/members limits these two itself.
-fn join(_: Anyone<NoLimit>, request: Request) -> Response {
-  members.sign_up_by_name(request, database)
+fn join(_: Anyone<NoLimit>, request: Request, new: NewMember) -> Response {
+  // Nothing here confirms an address, so an organizer could never find a member by one.
+  if new.name.has('@') { fail Refusal.name_is_address.error() }
+
+  login = members.Login(new.name, new.password)
+  members.sign_up_and_log_in(request, login, database, (_, member) => {
+    http.json(201, json.object().put("id", member.id).finish())
+  })
 }
 
 fn log_in(_: Anyone<NoLimit>, request: Request) -> Response {

@@ -1,4 +1,4 @@
-import server/scenarios { becomes_true, day, stored_rows, wait }
+import server/scenarios { anonymous, becomes_true, day, stored_rows, wait }
 import ./samples
 import ./scenes { draw, hand_over, plan_mural, sign_up, with_server }
 
@@ -33,5 +33,12 @@ test "a mural outlives its organizer, and goes with the last of its crew" with s
     expect cy.get("{mural}/unveiling").status() == 200 and stored_rows("murals").size == 1
     expect cy.delete("/me").status() == 204
     expect becomes_true(1m, () => stored_rows("murals").is_empty())
+  })
+}
+
+test "an email address isn't a name, since it couldn't be named as an artist" with scenarios {
+  with_server(() => {
+    reply = anonymous().post("/join", `{"name":"cy@example.com","password":"a long password"}`)
+    expect reply.status() == 400 and reply.text_at("error") == "name_is_address"
   })
 }

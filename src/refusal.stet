@@ -17,6 +17,7 @@ pub table Refusal    | status: u16 | message: Literal {
   not_finished       | 409         | "Some panels aren't finished."
   not_unveiled       | 409         | "The mural hasn't been unveiled."
   has_neighbor       | 409         | "That artist has a panel next to this one."
+  name_is_address    | 400         | "Choose a name without an @."
 }
 
 pub fn Refusal.error(self) -> error.Error { error.new(@status, "{@message}", code: "{self}") }
