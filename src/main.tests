@@ -3,13 +3,15 @@ import server/access_test { Customer }
 import server/request_search
 import server/scenarios { anonymous, day, wait }
 import server/two_worlds
-import ./samples
 import ./mural { Plan }
+import ./palette { Paint }
+import ./samples
 import ./scenes { draw, hand_over, log_in, plan_mural, sign_up, with_server }
 
 fn set_up_crew(name: Str) -> Customer {
   (organizer, spare, artist) = (sign_up(name), log_in(name), sign_up("{name}2"))
-  plan = Plan { ..samples.plan(2, 1), title: "{name}'s wall" }
+  palette = samples.colors().map(paint => Paint { ..paint, name: "{name}'s {paint.name}" })
+  plan = Plan { ..samples.plan(2, 1), title: "{name}'s wall", palette }
   mural = plan_mural(organizer, plan, [organizer.name, artist.name])
   expect draw(organizer, mural, 0, "... rrr ...").status() == 204
   expect artist.get("{mural}/panels/1").status() == 200

@@ -7,6 +7,7 @@ import ./accounts
 import ./dealing { Status }
 import ./geometry { Rect, Side }
 import ./notation
+import ./palette { Palette }
 import ./state { database }
 
 pub fn add_routes(edit router: http.Router<Text>) {
@@ -16,7 +17,14 @@ pub fn add_routes(edit router: http.Router<Text>) {
 }
 
 data StripReply { side: Side, panel: Int, area: Rect, rows: List<Text> }
-data EaselReply is Json { status: Status, area: Rect, rows: List<Text>, strips: List<StripReply> }
+
+data EaselReply is Json {
+  status: Status,
+  area: Rect,
+  palette: Palette,
+  rows: List<Text>,
+  strips: List<StripReply>,
+}
 
 fn show(caller: SignedIn<Text>, request: Request, id: Str, number: Int) -> EaselReply {
   database.read(request, state => {
@@ -29,7 +37,7 @@ fn show(caller: SignedIn<Text>, request: Request, id: Str, number: Int) -> Easel
     })
 
     rows = notation.write(easel.canvas, palette)
-    EaselReply { status: own.mural.panels[number].status, area: own.area(), rows, strips }
+    EaselReply { status: own.mural.panels[number].status, area: own.area(), palette, rows, strips }
   })
 }
 
