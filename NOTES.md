@@ -15,6 +15,21 @@ The brief leaves these open. Each has the answer that the service gives today.
 1. Two panels that share an edge are never open for drawing at once.
 2. Before the unveiling, I see nothing of a neighbor beyond the edge strip.
 3. Paint counts by color add up to exactly the number of paintable cells.
-4. A line that I draw to the edge is continued by the neighbor who draws after me.
+4. A line that I draw to the edge is continued by the neighbor who draws after me, unless it meets a door or a window, or another line takes the corner.
 5. We are never stuck: while a panel is unfinished, one is open, and some drawing of it will be accepted.
 6. Nobody paints over a door or a window, or changes a panel that I have finished.
+
+## Other rules
+- Every panel gets its artist when the mural is planned, and each artist gets at least one. The organizer needn't be an artist.
+- A place in the grid that's all door or window gets no panel. A wall needs two panels that share an edge, and they count as sharing it even if a door covers it.
+- A wave opens at most one panel for each artist, in reading order. The next is dealt when all of them are finished, and there's no deadline.
+- A panel can't be seen, even by its artist, until its wave. A finished one also shows the strips of neighbors that finished later.
+- Panels that meet only at a corner aren't neighbors, and see nothing of each other.
+- Strips from opposite sides must leave a panel's middle hidden. But if openings cover the middle, all of its paint may lie in its strips.
+- A panel can't be handed to someone who has one of its neighbors, but it can to someone who already has one open. An artist who's left with no panel leaves the crew.
+- Deleting an account takes the password, from ten minutes after logging in. That member's drawings stay, with null for their name, and their unfinished panels wait to be handed over.
+- Once the organizer's account is gone, any of the crew may do what the organizer could. A mural is deleted with the last account in its crew.
+- A member's name can't have an @.
+- A wall has up to 32 columns and 32 rows of panels, 262,144 cells and 100 openings, which may overlap. A panel's sides are 3 to 64 cells, and a strip is 1 to 8 deep, or 1 if the plan doesn't say.
+- A palette has 2 to 63 colors, each with its own letter, digit or dot. A title has up to 200 characters, and a color's name 60.
+- A member organizes at most 100 murals at a time.

@@ -1,7 +1,7 @@
 // Tests of the server as a whole. The ones that take `set_up_crew` try every route.
 import server/access_test { Customer }
 import server/request_search
-import server/scenarios { anonymous, day, wait }
+import server/scenarios { anonymous }
 import server/two_worlds
 import ./mural { Plan }
 import ./palette { Paint }
