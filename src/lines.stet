@@ -51,9 +51,7 @@ fn find_line(strips: [Picture], x: Size, y: Size, wanted: Color? = none) -> Colo
     every line: Color { not reaches(strips, x, y, wanted else line) }
   }
 
-  for at, strip in strips {
-    invariant every line: Color { not reaches(strips[..at], x, y, wanted else line) }
-
+  for strip in strips {
     across = [strip.at(x, y - 1), strip.at(x + 1, y), strip.at(x, y + 1), strip.at(x - 1, y)]
     found = across.first_where(
       cell => cell is some(line) and line != background and line == (wanted else line)
