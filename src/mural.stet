@@ -2,7 +2,7 @@
 import error
 import server/store
 import ./dealing { Panel }
-import ./geometry { Side }
+import ./geometry { Side, Slot }
 import ./palette { Palette }
 import ./refusal { Refusal }
 import ./wall { Wall }
@@ -38,8 +38,23 @@ pub type Mural {
 
 pub Mural is store.Row
 
+pub spec fn Mural.slots(self) -> [Slot] { @panels.map(panel => panel.slot) }
+
+// This isn't a claim on the type, since those are tested on each row that's read from the disk.
+pub spec fn Mural.tiles_its_wall(self) -> Bool { @plan.wall.is_tiled_by(@slots()) }
+
+pub proof fn each_paintable_cell_is_in_one_panel(mural: Mural, x: Int, y: Int) {
+  spec wall = mural.plan.wall
+
+  require mural.tiles_its_wall(), wall.area().has(x, y), wall.is_paintable(x, y)
+
+  claim mural.panels.count(panel => wall.area_of(panel.slot).has(x, y)) == 1
+}
+
 // Shares out the wall's panels, and deals the first wave.
 pub fn Mural.new(take plan: Plan, artists: [Text]) -> Mural {
+  claim if succeeds { result.plan == old plan and result.tiles_its_wall() }
+
   if artists.size < 2 { fail Refusal.too_few_artists.error() }
   if Set.of(artists).size < artists.size { fail Refusal.repeated_artist.error() }
   slots = plan.wall.paintable_slots()

@@ -48,7 +48,16 @@ spec fn share_an_edge(a: Rect, b: Rect) -> Bool {
   side_by_side or stacked
 }
 
+// No cell is in two slots.
+pub proof fn slots_never_overlap(wall: Wall, first: Slot, second: Slot, x: Int, y: Int) {
+  claim if wall.area_of(first).has(x, y) and wall.area_of(second).has(x, y) { first == second }
+}
+
 pub fn Wall.slot_at(self, x: Int, y: Int) -> Slot {
+  claim if @area().has(x, y) {
+    result.column < @columns and result.row < @rows and @area_of(result).has(x, y)
+  }
+
   Slot { column: x / @panel_width, row: y / @panel_height }
 }
 
@@ -65,10 +74,21 @@ pub spec fn Wall.uncovered_cells(self, area: Rect) -> Int {
 
 pub fn Wall.paintable_cells(self, area: Rect) -> Int {
   claim result == @uncovered_cells(area)
+  claim every x: Int, y: Int {
+    if area.has(x, y) and @is_paintable(x, y) { result > 0 }
+  }
 
   var count = 0
   for y in area.y..area.bottom() {
+    invariant count >= 0 and every x: Int, above: Int {
+      if area.has(x, above) and above < y and @is_paintable(x, above) { count > 0 }
+    }
+
     for x in area.x..area.right() {
+      invariant every left in area.x..x {
+        if @is_paintable(left, y) { count > 0 }
+      }
+
       if @is_paintable(x, y) { count += 1 }
     }
   }
@@ -76,15 +96,54 @@ pub fn Wall.paintable_cells(self, area: Rect) -> Int {
   count
 }
 
+// The slots lie on the wall, none comes twice, and every paintable cell is in one of them.
+pub spec fn Wall.is_tiled_by(self, slots: [Slot]) -> Bool {
+  @has_once_each(slots) and every x: Int, y: Int {
+    if @area().has(x, y) and @is_paintable(x, y) {
+      any slot in slots { @area_of(slot).has(x, y) }
+    }
+  }
+}
+
+spec fn Wall.has_once_each(self, slots: [Slot]) -> Bool {
+  every at, slot in slots {
+    slot.column < @columns
+      and slot.row < @rows
+      and every earlier in 0..at { slots[earlier] != slot }
+  }
+}
+
 // The slots that need a panel, in reading order. One that's all door or window is left out.
 pub fn Wall.paintable_slots(self) -> List<Slot> {
+  claim @is_tiled_by(result)
+  claim every slot in result { @uncovered_cells(@area_of(slot)) > 0 }
+
   var slots = List<Slot>()
   for row in 0..@rows {
+    invariant @is_tiled_up_to(slots, 0, row)
+
     for column in 0..@columns {
+      invariant @is_tiled_up_to(slots, column, row)
+
       slot = Slot { column, row }
       if @paintable_cells(@area_of(slot)) > 0 { slots.push(slot) }
     }
   }
 
   slots
+}
+
+// The same as `is_tiled_by`, for the slots that come before this column and row.
+spec fn Wall.is_tiled_up_to(self, slots: [Slot], column: Int, row: Int) -> Bool {
+  @has_once_each(slots)
+    and every slot in slots { comes_before(slot, column, row) }
+    and every x: Int, y: Int {
+      if @area().has(x, y) and @is_paintable(x, y) and comes_before(@slot_at(x, y), column, row) {
+        slots.has(@slot_at(x, y))
+      }
+    }
+}
+
+spec fn comes_before(slot: Slot, column: Int, row: Int) -> Bool {
+  slot.row < row or (slot.row == row and slot.column < column)
 }
