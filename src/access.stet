@@ -29,6 +29,7 @@ pub fn Visit.permit_organizing(self, people: Members) {
 
 // A panel that has been dealt to the caller.
 pub check OwnPanel { pub mural_id: Text, pub mural: Mural, pub number: Int }
+  where 0 <= number < mural.panels.size
 
 pub fn Visit.own_panel(self, number: Int) -> OwnPanel {
   claim if succeeds { result.mural_id == @mural_id and result.mural == @mural }

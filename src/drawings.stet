@@ -1,9 +1,13 @@
 // The finished panels' drawings. The table is private, so all that anyone can learn of a drawing
 // comes through this module.
+part proofs/drawings
+
 import server/store
 import ./access { OwnPanel, Visit }
 import ./geometry { Rect, Side, Slot }
 import ./lines
+import ./mural { Mural, Plan }
+import ./palette { Color, background }
 import ./picture { Picture }
 import ./refusal { Refusal }
 
@@ -13,24 +17,34 @@ pub Drawings is store.Tables
 
 pub fn Drawings.new() -> Drawings { Drawings {} }
 
+// The saved drawings are those of the mural's finished panels, and each one fills its panel.
+pub spec fn Drawings.agree_with(self, mural_id: Str, mural: Mural) -> Bool {
+  mural.tiles_its_wall() and every number, panel in mural.panels {
+    match @pictures.row((mural_id, number)) {
+      some(drawing) => panel.status is :finished and fills(drawing, mural.plan, panel.slot)
+      none => panel.status is not :finished
+    }
+  }
+}
+
+pub spec fn fills(drawing: Picture, plan: Plan, slot: Slot) -> Bool {
+  drawing.area == plan.wall.area_of(slot) and drawing.fits(plan.wall)
+}
+
 // The edge of a finished neighbor, which is on this side of the artist's own panel.
 pub data Strip { side: Side, neighbor: Int, picture: Picture }
 
 // What an artist sees: their finished drawing or a sketch to start from, and the strips around it.
 pub data Easel { canvas: Picture, strips: List<Strip> }
 
-// Every cell of `part` is straight across one of the panel's edges, and at most `depth` cells away.
-spec fn is_along_edge(part: Rect, panel: Rect, depth: Int) -> Bool {
-  every x: Int, y: Int {
-    if part.has(x, y) {
-      (panel.x <= x < panel.right() and panel.y - depth <= y < panel.bottom() + depth)
-        or (panel.y <= y < panel.bottom() and panel.x - depth <= x < panel.right() + depth)
-    }
-  }
+// The cell is straight across one of the panel's edges, and at most `depth` cells away.
+pub spec fn is_along_edge(x: Int, y: Int, panel: Rect, depth: Int) -> Bool {
+  (panel.x <= x < panel.right() and panel.y - depth <= y < panel.bottom() + depth)
+    or (panel.y <= y < panel.bottom() and panel.x - depth <= x < panel.right() + depth)
 }
 
 pub fn Drawings.easel(self, own: OwnPanel) -> Easel {
-  claim every strip in result.strips { @is_only_an_edge(strip, own) }
+  claim @are_the_strips(result.strips, own)
 
   // The canvas tells the artist nothing that the strips don't.
   claim result.canvas == match @pictures.row((own.mural_id, own.number)) {
@@ -44,17 +58,45 @@ pub fn Drawings.easel(self, own: OwnPanel) -> Easel {
   Easel { canvas, strips }
 }
 
+// The strips show all of the finished neighbors' edges, and nothing more.
+spec fn Drawings.are_the_strips(self, strips: [Strip], own: OwnPanel) -> Bool {
+  every strip in strips { @is_only_an_edge(strip, own) }
+    and if own.mural.tiles_its_wall() { @shows_every_edge(strips, own) }
+}
+
 // The strip lies along the panel's edge, and each of its cells is the neighbor's at that place.
 spec fn Drawings.is_only_an_edge(self, strip: Strip, own: OwnPanel) -> Bool {
   shown = strip.picture
-  is_along_edge(shown.area, own.area(), own.mural.plan.wall.strip_depth)
-    and @pictures.row((own.mural_id, strip.neighbor)) is some(drawing)
-    and every x: Int, y: Int {
-      if shown.area.has(x, y) { shown.at(x, y) == drawing.at(x, y) }
+  if not (0 <= strip.neighbor < own.mural.panels.size) or strip.neighbor == own.number {
+    return false
+  }
+
+  @pictures.row((own.mural_id, strip.neighbor)) is some(drawing) and every x: Int, y: Int {
+    if shown.area.has(x, y) {
+      is_along_edge(x, y, own.area(), own.mural.plan.wall.strip_depth)
+        and shown.at(x, y) == drawing.at(x, y)
     }
+  }
+}
+
+// Every other panel that has a drawing has all of its cells along this panel's edges in a strip.
+spec fn Drawings.shows_every_edge(self, strips: [Strip], own: OwnPanel) -> Bool {
+  wall = own.mural.plan.wall
+  every number, panel in own.mural.panels {
+    every x: Int, y: Int {
+      if number != own.number
+          and @pictures.row((own.mural_id, number)) is not none
+          and wall.area_of(panel.slot).has(x, y)
+          and is_along_edge(x, y, own.area(), wall.strip_depth) {
+        any strip in strips { strip.neighbor == number and strip.picture.area.has(x, y) }
+      }
+    }
+  }
 }
 
 fn Drawings.strips(self, own: OwnPanel) -> List<Strip> {
+  claim @are_the_strips(result, own)
+
   Side.all.filter_map(side => @strip(own, side))
 }
 
@@ -69,11 +111,61 @@ fn Drawings.strip(self, own: OwnPanel, side: Side) -> Strip? {
 
 fn pictures_of(strips: [Strip]) -> List<Picture> { strips.map(strip => strip.picture) }
 
+// Another artist's saved drawing has this color in this cell of the wall.
+spec fn Drawings.has_color(self, own: OwnPanel, x: Int, y: Int, color: Color) -> Bool {
+  any number in 0..own.mural.panels.size {
+    number != own.number
+      and @pictures.row((own.mural_id, number)) is some(drawing)
+      and drawing.at(x, y) == color
+  }
+}
+
+// These two say what `lines` does, but of the saved drawings themselves, and not of their strips.
+spec fn Drawings.line_reaches(self, own: OwnPanel, x: Int, y: Int, line: Color) -> Bool {
+  line != background
+    and (@has_color(own, x, y - 1, line)
+      or @has_color(own, x + 1, y, line)
+      or @has_color(own, x, y + 1, line)
+      or @has_color(own, x - 1, y, line))
+}
+
+spec fn Drawings.are_continued_by(self, own: OwnPanel, drawing: Picture) -> Bool {
+  every x: Int, y: Int, line: Color {
+    if drawing.at(x, y) is some(color) and @line_reaches(own, x, y, line) {
+      @line_reaches(own, x, y, color)
+    }
+  }
+}
+
+spec fn is_corner(x: Int, y: Int, area: Rect) -> Bool {
+  (x == area.x or x == area.right() - 1) and (y == area.y or y == area.bottom() - 1)
+}
+
 pub fn Drawings.add(edit self, own: OwnPanel, drawing: Picture) {
+  spec wall = own.mural.plan.wall
+  spec is_in_order = (old self).agree_with(own.mural_id, own.mural)
+  proved require drawing.area == own.area() and drawing.fits(wall)
+  claim if is_in_order { succeeds == (old self).are_continued_by(own, drawing) }
+
+  // A line that was drawn to the edge only ends at a door, a window or the panel's corner.
+  claim if is_in_order and succeeds {
+    every x: Int, y: Int, line: Color {
+      if own.area().has(x, y) and (old self).line_reaches(own, x, y, line) {
+        drawing.at(x, y) == line or not wall.is_paintable(x, y) or is_corner(x, y, own.area())
+      }
+    }
+  }
+
   claim succeeds == lines.continues(drawing, pictures_of((old self).strips(own)))
   claim if succeeds { @pictures.row((own.mural_id, own.number)) == drawing }
 
-  if lines.first_break(drawing, pictures_of(@strips(own))) is some((x, y)) {
+  strips = @strips(own)
+  proof if is_in_order {
+    strips_have_the_saved_lines(self, own, strips)
+    lines_meet_at_corners(self, own)
+  }
+
+  if lines.first_break(drawing, pictures_of(strips)) is some((x, y)) {
     fail Refusal.line_not_continued.at_cell(x - drawing.area.x, y - drawing.area.y)
   }
 

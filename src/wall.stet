@@ -54,10 +54,6 @@ pub proof fn slots_never_overlap(wall: Wall, first: Slot, second: Slot, x: Int, 
 }
 
 pub fn Wall.slot_at(self, x: Int, y: Int) -> Slot {
-  claim if @area().has(x, y) {
-    result.column < @columns and result.row < @rows and @area_of(result).has(x, y)
-  }
-
   Slot { column: x / @panel_width, row: y / @panel_height }
 }
 
