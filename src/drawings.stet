@@ -172,6 +172,14 @@ pub fn Drawings.add(edit self, own: OwnPanel, drawing: Picture) {
   @pictures.insert((own.mural_id, own.number), drawing)
 }
 
+spec fn Drawings.are_all_in(self, design: Picture, mural_id: Str, mural: Mural) -> Bool {
+  every number, panel in mural.panels {
+    @pictures.row((mural_id, number)) is some(drawing) and every x: Int, y: Int {
+      if mural.plan.wall.area_of(panel.slot).has(x, y) { design.at(x, y) == drawing.at(x, y) }
+    }
+  }
+}
+
 // Joins the drawings into the whole wall.
 pub fn Drawings.design(self, visit: Visit) -> Picture {
   claim succeeds == visit.mural.is_unveiled
@@ -179,10 +187,21 @@ pub fn Drawings.design(self, visit: Visit) -> Picture {
     result.area == visit.mural.plan.wall.area() and result.fits(visit.mural.plan.wall)
   }
 
+  // Each drawing is there just as it was saved.
+  spec is_in_order = @agree_with(visit.mural_id, visit.mural)
+  claim if is_in_order and succeeds { @are_all_in(result, visit.mural_id, visit.mural) }
+
   if not visit.mural.is_unveiled { fail Refusal.not_unveiled.error() }
 
   var by_slot = Map<Slot, Picture>()
   for number, panel in visit.mural.panels {
+    invariant by_slot.size <= number
+    invariant if is_in_order {
+      every done in 0..number {
+        by_slot.get(visit.mural.panels[done].slot) == @pictures.row((visit.mural_id, done))
+      }
+    }
+
     by_slot[panel.slot] = @pictures.get((visit.mural_id, number)) else panic("a drawing is missing")
   }
 
@@ -191,6 +210,14 @@ pub fn Drawings.design(self, visit: Visit) -> Picture {
     if not wall.is_paintable(x, y) { return none }
     some(by_slot.get(wall.slot_at(x, y))?.at(x, y) else panic("a paintable cell has no color"))
   })
+}
+
+// Nothing calls this. It proves that `design` finds every drawing, and a color for every cell.
+pub fn Drawings.join_without_panic(self, visit: Visit) -> Picture {
+  proved require @agree_with(visit.mural_id, visit.mural)
+  claim never panics
+
+  @design(visit)
 }
 
 pub fn Drawings.remove_mural(edit self, mural_id: Str) {
