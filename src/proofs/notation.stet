@@ -1,0 +1,36 @@
+// Lemmas for the claims in notation.stet.
+part of notation
+
+// `read` measures a row in characters, but looks its cells up by byte.
+proof fn ascii_rows_have_a_byte_for_each_character(rows: [Text], width: Int) {
+  claim every row in rows {
+    if starts_with_ascii(row.bytes, width) { (row.char_count() == width) == (row.size == width) }
+  } by {
+    prove row.bytes.is_boundary(width)
+    count_after_ascii(row.bytes, width)
+  }
+}
+
+spec fn starts_with_ascii(bytes: [u8], width: Int) -> Bool {
+  0 <= width <= bytes.size and every at in 0..width { bytes[at] < 128 }
+}
+
+proof fn count_after_ascii(bytes: [u8], width: Int) {
+  decreases bytes.size
+  require starts_with_ascii(bytes, width), bytes.is_boundary(width)
+  claim if bytes.size == width { bytes.char_count() == width } else { bytes.char_count() > width }
+
+  if bytes.size > 0 {
+    count_after_ascii(bytes[..bytes.size - 1], min(width, bytes.size - 1))
+  }
+}
+
+proof fn well_written_rows_are_ascii(rows: [Text], area: Rect, plan: Plan) {
+  require is_well_written(rows, area, plan)
+  claim every down, row in rows { starts_with_ascii(row.bytes, area.width) } by {
+    prove every across in 0..area.width { row[across] < 128 } by {
+      prove area.has(area.x + across, area.y + down)
+      prove plan.wall.is_paintable(area.x + across, area.y + down) or row[across] == '#'
+    }
+  }
+}
