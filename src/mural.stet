@@ -105,6 +105,11 @@ pub fn Mural.neighbor_of(self, number: Int, side: Side) -> Int? {
 
 // The organizer, and everyone who has a panel.
 pub fn Mural.crew(self) -> Set<Text> {
+  claim result.has(@plan.organizer) and every panel in @panels { result.has(panel.artist) }
+  claim every id in result {
+    id == @plan.organizer or @panels.any(panel => panel.artist == id)
+  }
+
   var crew = Set.of(@panels.map(panel => panel.artist))
   crew.add(@plan.organizer)
   crew

@@ -1,4 +1,5 @@
 // The stored data, and the rules that every change to it follows.
+import server/members { Members }
 import server/saved_state { Tx }
 import server/store
 import ./drawings { Drawings }
@@ -35,6 +36,10 @@ pub fn State.remove_mural(edit self, id: Str) {
 pub fn State.remove_member(edit self, edit tx: Tx, member_id: Str) {
   var abandoned = List<Text>()
   for row in @murals.all_with_key(it => it.crew, member_id) {
+    invariant every id in abandoned {
+      @murals.row(id) is some(mural) and is_abandoned(mural, tx.members)
+    }
+
     if row.value().crew().all(id => tx.members.get(id) is none) { abandoned.push(row.key()) }
   }
 
@@ -53,6 +58,27 @@ pub State is saved_state.Stored {
     })
 
     tx.guard_rule("a mural's plan and its finished panels never change", work_is_kept)
+
+    stays_unveiled = murals.all_changes(before.murals, (_, was, now) => {
+      not (was?.is_unveiled == true and now?.is_unveiled == false)
+    })
+
+    kept_stays_unveiled = tx.keeps_rule("an unveiled mural stays unveiled", stays_unveiled)
+    proved require kept_stays_unveiled
+
+    is_organized = murals.all_changes(before.murals, (_, was, now) => match (was, now) {
+      (none, _) => true
+      (some(mural), some(edited)) =>
+        leaves_organizing_alone(mural, edited) or may_organize(mural, tx.user_id, tx.members)
+      (some(mural), none) =>
+        may_organize(mural, tx.user_id, tx.members) or is_abandoned(mural, tx.members)
+    })
+
+    kept_is_organized = tx.keeps_rule(
+      "only its organizer or a stand-in unveils a mural, hands over its panels or deletes it",
+      is_organized,
+    )
+    proved require kept_is_organized
 
     drawings_are_fair = drawings.all_changes(before.drawings, (id, number, change) => match change {
       :added => before.murals.get(id)?.panels.get(number) is some(panel)
@@ -87,4 +113,22 @@ fn keeps_finished_work(before: Mural, after: Mural) -> Bool {
   before.plan == after.plan and every number, panel in before.panels {
     panel.status is not :finished or after.panels.get(number) == panel
   }
+}
+
+fn leaves_organizing_alone(before: Mural, after: Mural) -> Bool {
+  before.is_unveiled == after.is_unveiled and every number, panel in before.panels {
+    after.panels.get(number) is some(now) and now.artist == panel.artist
+  }
+}
+
+// These two don't call access.stet or `Mural.crew`, or a slip there would change the rule too.
+fn may_organize(mural: Mural, user_id: Str, people: Members) -> Bool {
+  organizer = mural.plan.organizer
+  user_id == organizer
+    or (people.get(organizer) is none and mural.panels.any(panel => panel.artist == user_id))
+}
+
+fn is_abandoned(mural: Mural, people: Members) -> Bool {
+  people.get(mural.plan.organizer) is none
+    and mural.panels.all(panel => people.get(panel.artist) is none)
 }

@@ -10,8 +10,13 @@ fn is_allowed<E>(user_id: Str, make_edit: fn(edit State) fails E) -> Bool {
   var before = State {}
   add_mural(edit before, "ann", 0)
   finish(edit before, "ann", 0)
-  var after = copy before, tx = saved_state.fake_tx(user_id, Moment.epoch())
+  var after = copy before
   make_edit(edit after)
+  allows(before, after, user_id)
+}
+
+fn allows(before: State, after: State, user_id: Str) -> Bool {
+  var tx = saved_state.fake_tx(user_id, Moment.epoch())
   saved_state.run_rules(before, after, edit tx)
   tx.broken_rule is none
 }
@@ -69,4 +74,59 @@ test "a mural's organizer is the member who planned it" {
 test "a member organizes at most 100 murals" {
   expect is_allowed("ann", state => for id in 1..100 { add_mural(edit state, "ann", id) })
   expect not is_allowed("ann", state => for id in 1..101 { add_mural(edit state, "ann", id) })
+}
+
+type Caller = organizer | artist | stranger
+type Deed = unveil | hand_over | delete
+
+// Bo and Cy share a wall for Ann. Returns whether the rules let the caller do this to it.
+fn is_organizing_allowed(caller: Caller, deed: Deed, has_ann_left: Bool) -> Bool {
+  var tx = saved_state.fake_tx("", Moment.epoch())
+  ann: Text = if has_ann_left { "ann" } else { add_member(edit tx, "ann") }
+  (bo, cy) = (add_member(edit tx, "bo"), add_member(edit tx, "cy"))
+  var mural = Mural(Plan { ..samples.plan(2, 1), organizer: ann }, [bo, cy])
+  var before = State {}
+  before.murals.put("0", mural)
+  finish(edit before, bo, 0)
+  if deed is :unveil { finish(edit before, cy, 1) }
+
+  var after = copy before
+  match deed {
+    :unveil => after.edit_mural("0", edited => edited.unveil())
+    :hand_over => after.edit_mural("0", edited => edited.hand_over(1, "dee"))
+    :delete => after.remove_mural("0")
+  }
+
+  saved_state.act_as(edit tx, match caller {
+    :organizer => ann
+    :artist => bo
+    :stranger => "dee"
+  })
+
+  saved_state.run_rules(before, after, edit tx)
+  tx.broken_rule is none
+}
+
+fn add_member(edit tx: Tx, name: Str) -> Text {
+  members.add_account(edit tx, name, members.no_password(), database).id
+}
+
+test "only its organizer unveils a mural, hands over a panel or deletes it" {
+  (caller, deed) = (each(Caller.all), each(Deed.all))
+  expect is_organizing_allowed(caller, deed, has_ann_left: false) == (caller is :organizer)
+}
+
+test "only an artist stands in for an organizer who has left" {
+  (caller, deed) = (each(Caller.artist, :stranger), each(Deed.all))
+  expect is_organizing_allowed(caller, deed, has_ann_left: true) == (caller is :artist)
+}
+
+test "an unveiled mural stays unveiled" {
+  var veiled = State {}
+  add_mural(edit veiled, "ann", 0)
+  finish(edit veiled, "ann", 0)
+  finish(edit veiled, "bo", 1)
+  var unveiled = copy veiled
+  unveiled.edit_mural("0", mural => mural.unveil())
+  expect allows(veiled, unveiled, "ann") and not allows(unveiled, veiled, "ann")
 }
