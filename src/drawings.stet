@@ -27,8 +27,14 @@ pub spec fn Drawings.agree_with(self, mural_id: Str, mural: Mural) -> Bool {
   }
 }
 
+pub spec fn Drawings.has_none_for(self, mural_id: Str) -> Bool {
+  every number: Int { @pictures.row((mural_id, number)) is none }
+}
+
 pub spec fn fills(drawing: Picture, plan: Plan, slot: Slot) -> Bool {
-  drawing.area == plan.wall.area_of(slot) and drawing.fits(plan.wall)
+  drawing.area == plan.wall.area_of(slot)
+    and drawing.fits(plan.wall)
+    and drawing.keeps_to(plan.palette)
 }
 
 // The edge of a finished neighbor, which is on this side of the artist's own panel.
@@ -144,7 +150,7 @@ spec fn is_corner(x: Int, y: Int, area: Rect) -> Bool {
 pub fn Drawings.add(edit self, own: OwnPanel, drawing: Picture) {
   spec wall = own.mural.plan.wall
   spec is_in_order = (old self).agree_with(own.mural_id, own.mural)
-  proved require drawing.area == own.area() and drawing.fits(wall)
+  proved require fills(drawing, own.mural.plan, own.mural.panels[own.number].slot)
   claim if is_in_order { succeeds == (old self).are_continued_by(own, drawing) }
 
   // A line that was drawn to the edge only ends at a door, a window or the panel's corner.
@@ -158,6 +164,7 @@ pub fn Drawings.add(edit self, own: OwnPanel, drawing: Picture) {
 
   claim succeeds == lines.continues(drawing, pictures_of((old self).strips(own)))
   claim if succeeds { @pictures.row((own.mural_id, own.number)) == drawing }
+  claim @pictures.differs_only_at(old @pictures, (own.mural_id, own.number))
 
   strips = @strips(own)
   proof if is_in_order {

@@ -68,6 +68,17 @@ pub fn Mural.new(take plan: Plan, artists: [Text]) -> Mural {
 
 // Finishes an open panel. If it's the last of its wave, this deals the next one.
 pub fn Mural.finish(edit self, number: Int) {
+  claim succeeds == ((old @panels).get(number)?.status == :open)
+  claim @plan == old @plan and @slots() == (old self).slots() and @is_unveiled == old @is_unveiled
+  claim if succeeds {
+    every at, panel in @panels {
+      was = (old @panels)[at]
+      panel.slot == was.slot
+        and panel.artist == was.artist
+        and (panel.status is :finished) == (at == number or was.status is :finished)
+    }
+  }
+
   match @panel(number).status {
     :waiting => fail Refusal.not_dealt.error()
     :finished => fail Refusal.already_finished.error()

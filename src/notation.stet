@@ -65,7 +65,10 @@ pub spec fn is_well_written(rows: [Text], area: Rect, plan: Plan) -> Bool {
 
 pub fn read(rows: [Text], area: Rect, plan: Plan) -> Picture {
   claim if succeeds { result.area == area and result.fits(plan.wall) }
-  claim if succeeds { spells(rows, result, plan.palette) }
+  claim if succeeds {
+    spells(rows, result, plan.palette) and result.keeps_to(plan.palette)
+  }
+
   claim succeeds == is_well_written(rows, area, plan)
 
   proof ascii_rows_have_a_byte_for_each_character(rows, area.width)

@@ -1,7 +1,7 @@
 // A rectangle of the wall with its colors: a panel's drawing, a strip of one, or the whole design.
 import server/store
 import ./geometry { Rect }
-import ./palette { Color }
+import ./palette { Color, Paint }
 import ./wall { Wall }
 
 // A cell is none where there's a door or a window.
@@ -34,5 +34,11 @@ pub fn Picture.at(self, x: Int, y: Int) -> Color? {
 pub spec fn Picture.fits(self, wall: Wall) -> Bool {
   every x: Int, y: Int {
     if @area.has(x, y) { (@at(x, y) is not none) == wall.is_paintable(x, y) }
+  }
+}
+
+pub spec fn Picture.keeps_to(self, palette: [Paint]) -> Bool {
+  every x: Int, y: Int {
+    if @at(x, y) is some(color) { color < palette.size }
   }
 }

@@ -23,6 +23,19 @@ pub State is store.Tables
 
 pub const database = saved_state.Database<State>.new()
 
+// The claims about strips, lines and the design are for murals like these. A new server starts
+// out with no others, and `rules` proves that no change makes one.
+pub spec fn State.is_valid(self) -> Bool {
+  every id: Text {
+    match @murals.row(id) {
+      some(mural) => @drawings.agree_with(id, mural)
+      none => @drawings.has_none_for(id)
+    }
+  }
+}
+
+pub proof fn new_state_is_valid() { claim State {}.is_valid() }
+
 pub fn State.edit_mural<E>(edit self, id: Str, change: fn(edit Mural) fails E) {
   if not @murals.update(id, change) { panic("the mural that was just visited is gone") }
 }
@@ -57,7 +70,9 @@ pub State is saved_state.Stored {
       else => true
     })
 
-    tx.guard_rule("a mural's plan and its finished panels never change", work_is_kept)
+    kept_work_is_kept =
+      tx.keeps_rule("a mural's plan, its layout and its finished panels never change", work_is_kept)
+    proved require kept_work_is_kept
 
     stays_unveiled = murals.all_changes(before.murals, (_, was, now) => {
       not (was?.is_unveiled == true and now?.is_unveiled == false)
@@ -89,7 +104,9 @@ pub State is saved_state.Stored {
       :removed => not murals.has(id)
     })
 
-    tx.guard_rule("a drawing is saved once, by its artist, as they finish", drawings_are_fair)
+    kept_drawings_are_fair =
+      tx.keeps_rule("a drawing is saved once, by its artist, as they finish", drawings_are_fair)
+    proved require kept_drawings_are_fair
 
     counts_match = murals.all_changes(before.murals, (id, _, now) => {
       drawings.count(id) == (now?.panels.count(panel => panel.status is :finished) else 0)
@@ -99,20 +116,30 @@ pub State is saved_state.Stored {
 
     true_organizer =
       murals.all_new_values(before.murals, mural => mural.plan.organizer, id => id == tx.user_id)
-    tx.guard_rule("a mural's organizer is the member who planned it", true_organizer)
+    kept_true_organizer =
+      tx.keeps_rule("a mural's organizer is the member who planned it", true_organizer)
+    proved require kept_true_organizer
 
     tx.guard_rule(
       "a member organizes at most 100 murals",
       murals.count_by(it => it.organizer, tx.user_id) <= 100,
       message: "You organize too many murals.",
     )
+
+    // A test skips this, since it breaks the rules on purpose. No route may (see package.stet).
+    if not tx.skips_proof {
+      proved require if before.is_valid() { after.is_valid() }
+    }
   }
 }
 
 fn keeps_finished_work(before: Mural, after: Mural) -> Bool {
-  before.plan == after.plan and every number, panel in before.panels {
-    panel.status is not :finished or after.panels.get(number) == panel
-  }
+  before.plan == after.plan
+    and before.panels.size == after.panels.size
+    and every number, panel in before.panels {
+      now = after.panels[number]
+      now.slot == panel.slot and (panel.status is not :finished or now == panel)
+    }
 }
 
 fn leaves_organizing_alone(before: Mural, after: Mural) -> Bool {
