@@ -11,8 +11,15 @@ pub check Visit { pub mural_id: Text, pub mural: Mural, pub member_id: Text }
 
 // Anyone outside the crew gets 404, as if the mural didn't exist.
 pub fn visit(state: State, member_id: Str, mural_id: Str) -> Visit {
-  claim if succeeds { result.member_id == member_id }
-  claim if succeeds { state.murals.row(result.mural_id) == result.mural }
+  claim succeeds
+    == (state.murals.row(mural_id) is some(mural)
+      and (member_id == mural.plan.organizer
+        or mural.panels.any(panel => panel.artist == member_id)))
+  claim if succeeds {
+    result.member_id == member_id and result.mural_id == mural_id
+  }
+
+  claim if succeeds { state.murals.row(mural_id) == result.mural }
 
   mural = error.found(state.murals.get(mural_id))
   if not mural.crew().has(member_id) { fail error.not_found() }
@@ -32,8 +39,13 @@ pub check OwnPanel { pub mural_id: Text, pub mural: Mural, pub number: Int }
   where 0 <= number < mural.panels.size
 
 pub fn Visit.own_panel(self, number: Int) -> OwnPanel {
-  claim if succeeds { result.mural_id == @mural_id and result.mural == @mural }
-  claim if succeeds { @mural.panels.get(result.number)?.artist == @member_id }
+  claim succeeds
+    == (@mural.panels.get(number) is some(panel)
+      and panel.artist == @member_id
+      and panel.status is not :waiting)
+  claim if succeeds {
+    result.mural_id == @mural_id and result.mural == @mural and result.number == number
+  }
 
   panel = @mural.panel(number)
   if panel.artist != @member_id { fail Refusal.not_your_panel.error() }

@@ -31,6 +31,10 @@ pub spec fn Drawings.has_none_for(self, mural_id: Str) -> Bool {
   every number: Int { @pictures.row((mural_id, number)) is none }
 }
 
+pub spec fn Drawings.color_at(self, mural_id: Str, number: Int, x: Int, y: Int) -> Color? {
+  @pictures.row((mural_id, number))?.at(x, y)
+}
+
 pub spec fn fills(drawing: Picture, plan: Plan, slot: Slot) -> Bool {
   drawing.area == plan.wall.area_of(slot)
     and drawing.fits(plan.wall)
@@ -190,6 +194,7 @@ spec fn Drawings.are_all_in(self, design: Picture, mural_id: Str, mural: Mural) 
 // Joins the drawings into the whole wall.
 pub fn Drawings.design(self, visit: Visit) -> Picture {
   claim succeeds == visit.mural.is_unveiled
+  claim if fails refusal { identical(refusal, Refusal.not_unveiled.error()) }
   claim if succeeds {
     result.area == visit.mural.plan.wall.area() and result.fits(visit.mural.plan.wall)
   }

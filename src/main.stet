@@ -9,10 +9,17 @@ import server/http
 import server/members
 import server/saved_state
 import ./accounts
+import ./drawings { Drawings }
 import ./mural_routes
 import ./panel_routes
+import ./privacy
 import ./state { database }
 import ./unveiling_routes
+
+// A drawing only reaches a reply through the functions that privacy.stet covers.
+claim never uses Drawings.easel except [panel_routes.easel_reply]
+claim never uses Drawings.add except [panel_routes.finish_panel]
+claim never uses Drawings.design except [unveiling_routes.unveiling]
 
 fn add_routes(edit router: http.Router<Text>) {
   accounts.add_routes(edit router)

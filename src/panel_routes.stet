@@ -2,13 +2,14 @@
 import json { Json }
 import server/http { Request, Response, SignedIn }
 import server/verbs { Verbs }
-import ./access
+import ./access { OwnPanel }
 import ./accounts
 import ./dealing { Status }
+import ./drawings { Easel }
 import ./geometry { Rect, Side }
 import ./notation
 import ./palette { Palette }
-import ./state { database }
+import ./state { State, database }
 
 pub fn add_routes(edit router: http.Router<Text>) {
   router.read("GET /murals/:id/panels/:number", show)
@@ -16,9 +17,9 @@ pub fn add_routes(edit router: http.Router<Text>) {
   router.write("PUT /murals/:id/panels/:number/artist", set_artist)
 }
 
-data StripReply { side: Side, panel: Int, area: Rect, rows: List<Text> }
+pub data StripReply { side: Side, panel: Int, area: Rect, rows: List<Text> }
 
-data EaselReply is Json {
+pub data EaselReply is Json {
   status: Status,
   area: Rect,
   palette: Palette,
@@ -27,18 +28,30 @@ data EaselReply is Json {
 }
 
 fn show(caller: SignedIn<Text>, request: Request, id: Str, number: Int) -> EaselReply {
-  database.read(request, state => {
-    own = access.visit(state, caller.id, id).own_panel(number)
-    easel = state.drawings.easel(own)
-    palette = own.mural.plan.palette
-    strips = easel.strips.map(strip => {
-      rows = notation.write(strip.picture, palette)
-      StripReply { side: strip.side, panel: strip.neighbor, area: strip.picture.area, rows }
-    })
+  database.read(request, state => easel_reply(state, caller.id, id, number))
+}
 
-    rows = notation.write(easel.canvas, palette)
-    EaselReply { status: own.mural.panels[number].status, area: own.area(), palette, rows, strips }
+// privacy.stet covers this and `finish_panel`, so new logic goes in them and not in the handlers.
+pub fn easel_reply(state: State, member_id: Str, id: Str, number: Int) -> EaselReply {
+  own = access.visit(state, member_id, id).own_panel(number)
+  describe(state.drawings.easel(own), own)
+}
+
+fn describe(easel: Easel, own: OwnPanel) -> EaselReply {
+  palette = own.mural.plan.palette
+  strips = easel.strips.map(strip => {
+    rows = notation.write(strip.picture, palette)
+    StripReply { side: strip.side, panel: strip.neighbor, area: strip.picture.area, rows }
   })
+
+  rows = notation.write(easel.canvas, palette)
+  EaselReply {
+    status: own.mural.panels[own.number].status,
+    area: own.area(),
+    palette,
+    rows,
+    strips,
+  }
 }
 
 data NewDrawing is Json { rows: List<Text> }
@@ -51,11 +64,15 @@ fn finish(
   new: NewDrawing,
 ) -> Response {
   database.write(request, caller, (state, tx) => {
-    own = access.visit(state, tx.user_id, id).own_panel(number)
-    state.edit_mural(id, mural => mural.finish(number))
-    state.drawings.add(own, notation.read(new.rows, own.area(), own.mural.plan))
+    finish_panel(edit state, tx.user_id, id, number, new.rows)
     http.empty(204)
   })
+}
+
+pub fn finish_panel(edit state: State, member_id: Str, id: Str, number: Int, rows: [Text]) {
+  own = access.visit(state, member_id, id).own_panel(number)
+  state.edit_mural(id, mural => mural.finish(number))
+  state.drawings.add(own, notation.read(rows, own.area(), own.mural.plan))
 }
 
 data NewArtist is Json { name: Text }

@@ -42,3 +42,24 @@ pub spec fn Picture.keeps_to(self, palette: [Paint]) -> Bool {
     if @at(x, y) is some(color) { color < palette.size }
   }
 }
+
+pub spec fn agree_at(first: Picture, second: Picture, x: Int, y: Int) -> Bool {
+  opaque
+  if first.area.has(x, y) { first.at(x, y) == second.at(x, y) } else { true }
+}
+
+pub proof fn same_cells_make_the_same_picture(first: Picture, second: Picture) {
+  require first.area == second.area
+  require every x: Int, y: Int { agree_at(first, second, x, y) }
+  claim identical(first, second)
+
+  area = first.area
+  prove every down in 0..area.height { first.rows[down] == second.rows[down] } by {
+    prove first.rows[down].size == area.width and second.rows[down].size == area.width
+    prove every across in 0..area.width {
+      first.rows[down][across] == second.rows[down][across]
+    } by {
+      prove agree_at(first, second, area.x + across, area.y + down)
+    }
+  }
+}

@@ -11,16 +11,16 @@ import ./paint
 import ./palette { Paint }
 import ./picture { Picture }
 import ./shapes { Run }
-import ./state { database }
+import ./state { State, database }
 
 pub fn add_routes(edit router: http.Router<Text>) {
   router.write("POST /murals/:id/unveiling", unveil)
   router.read("GET /murals/:id/unveiling", show)
 }
 
-data PaintReply { symbol: Text, name: Text, hex: Text, cells: Int }
+pub data PaintReply { symbol: Text, name: Text, hex: Text, cells: Int }
 
-data ShapeReply {
+pub data ShapeReply {
   symbol: Text,
   cells: Int,
   panels: List<Int>,
@@ -28,7 +28,7 @@ data ShapeReply {
   runs: List<Run>,
 }
 
-data Unveiling is Json {
+pub data Unveiling is Json {
   title: Text,
   rows: List<Text>,
   shapes: List<ShapeReply>,
@@ -49,10 +49,13 @@ fn unveil(caller: SignedIn<Text>, request: Request, id: Str) -> Unveiling {
 
 fn show(caller: SignedIn<Text>, request: Request, id: Str) -> Unveiling {
   people = database.members()
-  database.read(request, state => {
-    visit = access.visit(state, caller.id, id)
-    describe(state.drawings.design(visit), visit.mural, people)
-  })
+  database.read(request, state => unveiling(state, people, caller.id, id))
+}
+
+// privacy.stet covers this, so new logic goes here and not in the handlers.
+pub fn unveiling(state: State, people: Members, member_id: Str, id: Str) -> Unveiling {
+  visit = access.visit(state, member_id, id)
+  describe(state.drawings.design(visit), visit.mural, people)
 }
 
 fn describe(design: Picture, mural: Mural, people: Members) -> Unveiling {

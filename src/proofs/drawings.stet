@@ -51,3 +51,71 @@ proof fn lines_meet_at_corners(drawings: Drawings, own: OwnPanel) {
     }
   }
 }
+
+// The rest are for privacy.stet.
+
+pub proof fn same_edges_make_the_same_view(first: Drawings, second: Drawings, own: OwnPanel) {
+  spec id = own.mural_id
+
+  require first.agree_with(id, own.mural), second.agree_with(id, own.mural)
+  require every number: Int, x: Int, y: Int {
+    if number == own.number or is_along_edge(x, y, own.area(), own.mural.plan.wall.strip_depth) {
+      first.color_at(id, number, x, y) == second.color_at(id, number, x, y)
+    }
+  }
+
+  claim identical(first.strips(own), second.strips(own))
+  claim identical(first.easel(own), second.easel(own))
+
+  prove every side: Side { identical(first.strip(own, side), second.strip(own, side)) } by {
+    if first.strip(own, side) is some(a) and second.strip(own, side) is some(b) {
+      prove a.neighbor == b.neighbor and a.picture.area == b.picture.area
+      prove every x: Int, y: Int { picture.agree_at(a.picture, b.picture, x, y) } by {
+        prove if a.picture.area.has(x, y) {
+          first.color_at(id, a.neighbor, x, y) == second.color_at(id, a.neighbor, x, y)
+        }
+      }
+
+      picture.same_cells_make_the_same_picture(a.picture, b.picture)
+    }
+  }
+
+  if first.pictures.row((id, own.number)) is some(a)
+      and second.pictures.row((id, own.number)) is some(b) {
+    prove every x: Int, y: Int { picture.agree_at(a, b, x, y) } by {
+      prove first.color_at(id, own.number, x, y) == second.color_at(id, own.number, x, y)
+    }
+
+    picture.same_cells_make_the_same_picture(a, b)
+  }
+}
+
+pub proof fn same_cells_make_the_same_design(
+  first: Drawings,
+  second: Drawings,
+  visit: Visit,
+  a: Picture,
+  b: Picture,
+) {
+  spec id = visit.mural_id
+  spec wall = visit.mural.plan.wall
+
+  require visit.mural.tiles_its_wall()
+  require a.area == wall.area(), a.fits(wall), first.are_all_in(a, id, visit.mural)
+  require b.area == wall.area(), b.fits(wall), second.are_all_in(b, id, visit.mural)
+  require every number: Int, x: Int, y: Int {
+    first.color_at(id, number, x, y) == second.color_at(id, number, x, y)
+  }
+
+  claim identical(a, b)
+
+  prove every x: Int, y: Int { picture.agree_at(a, b, x, y) } by {
+    prove every number, panel in visit.mural.panels {
+      if wall.area_of(panel.slot).has(x, y) { a.at(x, y) == b.at(x, y) }
+    } by {
+      prove first.color_at(id, number, x, y) == second.color_at(id, number, x, y)
+    }
+  }
+
+  picture.same_cells_make_the_same_picture(a, b)
+}
