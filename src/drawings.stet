@@ -31,8 +31,12 @@ pub spec fn Drawings.has_none_for(self, mural_id: Str) -> Bool {
   every number: Int { @pictures.row((mural_id, number)) is none }
 }
 
+pub spec fn Drawings.saved(self, mural_id: Str, number: Int) -> Picture? {
+  @pictures.row((mural_id, number))
+}
+
 pub spec fn Drawings.color_at(self, mural_id: Str, number: Int, x: Int, y: Int) -> Color? {
-  @pictures.row((mural_id, number))?.at(x, y)
+  @saved(mural_id, number)?.at(x, y)
 }
 
 pub spec fn fills(drawing: Picture, plan: Plan, slot: Slot) -> Bool {

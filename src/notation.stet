@@ -24,7 +24,7 @@ spec fn are_as_large_as(rows: [Text], area: Rect) -> Bool {
   rows.size == area.height and every row in rows { row.size == area.width }
 }
 
-spec fn stands_for(symbol: u8, cell: Color?, palette: [Paint]) -> Bool {
+pub spec fn stands_for(symbol: u8, cell: Color?, palette: [Paint]) -> Bool {
   match cell {
     some(color) => color < palette.size and palette[color].symbol[0] == symbol
     none => symbol == '#'

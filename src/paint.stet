@@ -2,7 +2,7 @@
 import ./mural { Plan }
 import ./picture { Picture }
 
-spec fn cells_of_color(design: Picture, color: Int) -> Int {
+pub spec fn cells_of_color(design: Picture, color: Int) -> Int {
   area = design.area
   range_list(area.y, area.bottom()).sum(y => {
     range_list(area.x, area.right()).count(x => design.at(x, y) is some(used) and used == color)

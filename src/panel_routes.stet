@@ -38,6 +38,15 @@ pub fn easel_reply(state: State, member_id: Str, id: Str, number: Int) -> EaselR
 }
 
 fn describe(easel: Easel, own: OwnPanel) -> EaselReply {
+  claim result.area == own.area()
+    and notation.spells(result.rows, easel.canvas, own.mural.plan.palette)
+  claim result.strips.size == easel.strips.size and every at, strip in easel.strips {
+    sent = result.strips[at]
+    sent.panel == strip.neighbor
+      and sent.area == strip.picture.area
+      and notation.spells(sent.rows, strip.picture, own.mural.plan.palette)
+  }
+
   palette = own.mural.plan.palette
   strips = easel.strips.map(strip => {
     rows = notation.write(strip.picture, palette)
@@ -70,6 +79,13 @@ fn finish(
 }
 
 pub fn finish_panel(edit state: State, member_id: Str, id: Str, number: Int, rows: [Text]) {
+  // What's saved is what the artist sent.
+  claim if succeeds {
+    state.murals.row(id) is some(mural)
+      and state.drawings.saved(id, number) is some(drawing)
+      and notation.spells(rows, drawing, mural.plan.palette)
+  }
+
   own = access.visit(state, member_id, id).own_panel(number)
   state.edit_mural(id, mural => mural.finish(number))
   state.drawings.add(own, notation.read(rows, own.area(), own.mural.plan))

@@ -54,6 +54,22 @@ fn show(caller: SignedIn<Text>, request: Request, id: Str) -> Unveiling {
 
 // privacy.stet covers this, so new logic goes here and not in the handlers.
 pub fn unveiling(state: State, people: Members, member_id: Str, id: Str) -> Unveiling {
+  // Each cell of each panel is sent with the symbol of the color that its artist gave it.
+  claim if state.is_valid() and succeeds {
+    state.murals.row(id) is some(mural) and every number, panel in mural.panels {
+      every x: Int, y: Int {
+        if mural.plan.wall.area_of(panel.slot).has(x, y) {
+          result.rows.get(y)?.get(x) is some(symbol)
+            and notation.stands_for(
+              symbol,
+              state.drawings.color_at(id, number, x, y),
+              mural.plan.palette,
+            )
+        }
+      }
+    }
+  }
+
   visit = access.visit(state, member_id, id)
   describe(state.drawings.design(visit), visit.mural, people)
 }
@@ -61,6 +77,12 @@ pub fn unveiling(state: State, people: Members, member_id: Str, id: Str) -> Unve
 fn describe(design: Picture, mural: Mural, people: Members) -> Unveiling {
   spec wall = mural.plan.wall
   proved require design.area == wall.area() and design.fits(wall)
+  claim notation.spells(result.rows, design, mural.plan.palette)
+  claim result.paint.size == mural.plan.palette.size and every color, needed in result.paint {
+    needed.symbol == mural.plan.palette[color].symbol
+      and needed.cells == paint.cells_of_color(design, color)
+  }
+
   claim result.paintable_cells == wall.uncovered_cells(wall.area())
   claim result.paint.sum(needed => needed.cells) == result.paintable_cells
 
