@@ -13,6 +13,7 @@ import ./drawings { Drawings }
 import ./mural_routes
 import ./panel_routes
 import ./privacy
+import ./progress
 import ./state { database }
 import ./unveiling_routes
 

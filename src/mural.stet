@@ -101,6 +101,10 @@ pub fn Mural.hand_over(edit self, number: Int, artist: Str) {
 }
 
 pub fn Mural.unveil(edit self) {
+  claim succeeds == (old @panels).all(panel => panel.status is :finished)
+  claim if succeeds { @is_unveiled }
+  claim @plan == old @plan and @panels == old @panels
+
   if @panels.any(panel => panel.status is not :finished) { fail Refusal.not_finished.error() }
   @is_unveiled = true
 }

@@ -26,3 +26,11 @@ fn is_hex(text: Str) -> Bool {
 fn has_distinct_symbols(paints: [Paint]) -> Bool {
   paints.all(paint => paints.count(other => other.symbol == paint.symbol) == 1)
 }
+
+pub proof fn symbols_differ(palette: Palette) {
+  claim every first in 0..palette.size {
+    every second in 0..palette.size {
+      if palette[first].symbol[0] == palette[second].symbol[0] { first == second }
+    }
+  }
+}

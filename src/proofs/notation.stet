@@ -34,3 +34,18 @@ proof fn well_written_rows_are_ascii(rows: [Text], area: Rect, plan: Plan) {
     }
   }
 }
+
+// No two colors have the same symbol, so the rows that were written of a picture are read as it.
+pub proof fn rows_spell_one_picture(rows: [Text], written: Picture, plan: Plan) {
+  require spells(rows, written, plan.palette), written.fits(plan.wall)
+  claim is_well_written(rows, written.area, plan)
+  claim every other: Picture {
+    if other.area == written.area and other.fits(plan.wall) and spells(rows, other, plan.palette) {
+      identical(other, written)
+    }
+  } by {
+    palette.symbols_differ(plan.palette)
+    prove every x: Int, y: Int { picture.agree_at(other, written, x, y) }
+    picture.same_cells_make_the_same_picture(other, written)
+  }
+}
