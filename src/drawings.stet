@@ -228,14 +228,6 @@ pub fn Drawings.design(self, visit: Visit) -> Picture {
   })
 }
 
-// Nothing calls this. It proves that `design` finds every drawing, and a color for every cell.
-pub fn Drawings.join_without_panic(self, visit: Visit) -> Picture {
-  proved require @agree_with(visit.mural_id, visit.mural)
-  claim never panics
-
-  @design(visit)
-}
-
 pub fn Drawings.remove_mural(edit self, mural_id: Str) {
   _ = @pictures.remove_range(:under(mural_id))
 }

@@ -1,9 +1,12 @@
 // Proves that a mural is never stuck, from its first panel to its unveiling. Nothing calls this
 // code.
-import ./access
+import server/members { Members }
+import ./access { Visit }
 import ./notation
 import ./panel_routes
+import ./picture { Picture }
 import ./state { State }
+import ./unveiling_routes { Unveiling }
 
 // The artist of an open panel can always finish it, by sending back the rows that they're shown.
 pub fn the_sketch_is_accepted(edit state: State, artist: Str, id: Str, number: Int) {
@@ -23,4 +26,24 @@ pub fn the_sketch_is_accepted(edit state: State, artist: Str, id: Str, number: I
   }
 
   panel_routes.finish_panel(edit state, artist, id, number, sketch)
+}
+
+// Joining a wall never finds a drawing missing, or a paintable cell without a color.
+pub fn joining_never_panics(state: State, visit: Visit) -> Picture {
+  proved require state.is_valid() and state.murals.row(visit.mural_id) == visit.mural
+  claim never panics
+
+  prove state.drawings.agree_with(visit.mural_id, visit.mural)
+  state.drawings.design(visit)
+}
+
+// Once a mural is unveiled, all of its crew are sent it.
+pub fn the_unveiling_is_sent(state: State, people: Members, member_id: Str, id: Str) -> Unveiling {
+  proved require state.is_valid()
+  proved require state.murals.row(id) is some(mural)
+    and mural.is_unveiled
+    and (member_id == mural.plan.organizer or mural.panels.any(panel => panel.artist == member_id))
+  claim succeeds
+
+  unveiling_routes.unveiling(state, people, member_id, id)
 }
