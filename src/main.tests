@@ -23,6 +23,11 @@ fn set_up_crew(name: Str) -> Customer {
   expect organizer.post("{unveiled}/unveiling", "").status() == 200
   Customer {
     people: [organizer, artist],
+    refused: [
+      (artist, "DELETE /murals/:id"),
+      (artist, "POST /murals/:id/unveiling"),
+      (artist, "PUT /murals/:id/panels/:number/artist"),
+    ],
     leavers: [(spare, spare.new_request("POST", "/logout", ""))],
   }
 }
@@ -32,7 +37,7 @@ test "each route keeps two murals' crews apart" with scenarios {
 
   // The server's members are one collective, so an organizer may name any of them as an artist.
   access_test.run(with_server, set_up_crew, [
-    :shared("POST /murals"),
+    :shared_input("POST /murals", ""),  // The items of `artists`, which have no name of their own.
     :shared_input("PUT /murals/:id/panels/:number/artist", "name"),
   ])
 }
