@@ -1,28 +1,11 @@
 // Plays whole murals at random, and judges them by the cells that the artists meant to paint.
 import random { Rng }
-import ./mural { Mural, Plan }
 import ./paint
 import ./palette { Color }
 import ./samples
 import ./state { State }
-import ./wall { Wall }
 
 type Painted = Map<(Int, Int), Color>
-
-fn random_wall(edit rng: Rng) -> Wall {
-  (columns, rows, strip_depth) = (2 + rng.below(3), 1 + rng.below(3), 1 + rng.below(2))
-  panel_width = 2 * strip_depth + 1 + rng.below(2)
-  panel_height = 2 * strip_depth + 1 + rng.below(2)
-  (width, height) = (columns * panel_width, rows * panel_height)
-
-  var openings = List<Rect>()
-  for _ in 0..rng.below(3) {
-    (x, y) = (rng.below(width), rng.below(height))
-    openings.push(Rect { x, y, width: 1 + rng.below(width - x), height: 1 + rng.below(height - y) })
-  }
-
-  Wall { columns, rows, panel_width, panel_height, strip_depth, openings }
-}
 
 fn note_cells(edit painted: Painted, picture: Picture) {
   for down, row in picture.rows {
@@ -58,13 +41,8 @@ fn random_drawing(edit rng: Rng, canvas: Picture, painted: Painted) -> Picture {
 
 test "artists see exactly the strips, and the design is what they drew" (seed: u64) {
   var rng = random.new(seed), state = State {}, painted = Painted()
-  plan = Plan { ..samples.plan(2, 1), wall: random_wall(edit rng) }
-  artists: List<Text> = ["ann", "bo", "cy", "dee"]
-  planned = Mural(plan, artists[..2 + rng.below(3)]) catch e {
-    expect e.code == "no_neighbors" or e.code == "too_many_artists"
-    return
-  }
-
+  planned = samples.random_mural(edit rng) else return
+  plan = planned.plan
   state.murals.insert("wall", planned)
   for _ in planned.panels {
     panels = access.visit(state, "ann", "wall").mural.panels

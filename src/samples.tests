@@ -1,6 +1,7 @@
 // Small murals for the other tests.
+import random { Rng }
 import ./geometry { Rect }
-import ./mural { Plan }
+import ./mural { Mural, Plan }
 import ./palette { Paint, Palette }
 import ./picture { Picture }
 import ./wall { Wall }
@@ -23,4 +24,34 @@ pub fn plan(columns: Int, rows: Int, openings: List<Rect> = []) -> Plan {
 pub fn drawn(left: Int, top: Int, rows: [Str]) -> Picture {
   area = Rect { x: left, y: top, width: rows[0].size, height: rows.size }
   Picture.of(area, (x, y) => ".rb".find(rows[y - top][x - left]).map(at => u8(at)))
+}
+
+// Returns none if the openings leave too few panels.
+pub fn random_mural(edit rng: Rng) -> Mural? {
+  artists: List<Text> = ["ann", "bo", "cy", "dee"]
+  Mural(Plan { ..plan(2, 1), wall: random_wall(edit rng) }, artists[..2 + rng.below(3)]) catch e {
+    expect e.code == "no_neighbors" or e.code == "too_many_artists"
+    return none
+  }
+}
+
+fn random_wall(edit rng: Rng) -> Wall {
+  (columns, rows, strip_depth) = (2 + rng.below(3), 1 + rng.below(3), 1 + rng.below(2))
+  panel_width = 2 * strip_depth + 1 + rng.below(2)
+  panel_height = 2 * strip_depth + 1 + rng.below(2)
+  (width, height) = (columns * panel_width, rows * panel_height)
+
+  var openings = List<Rect>()
+  for _ in 0..rng.below(3) {
+    (x, y) = (rng.below(width), rng.below(height))
+    openings.push(Rect { x, y, width: 1 + rng.below(width - x), height: 1 + rng.below(height - y) })
+  }
+
+  // Half of the walls have a panel left out, so that the later ones' numbers are out of step.
+  if rng.below(2) == 0 {
+    (x, y) = (rng.below(columns) * panel_width, rng.below(rows) * panel_height)
+    openings.push(Rect { x, y, width: panel_width, height: panel_height })
+  }
+
+  Wall { columns, rows, panel_width, panel_height, strip_depth, openings }
 }

@@ -1,4 +1,5 @@
 import random
+import ./geometry { Rect }
 import ./samples { drawn }
 
 // Traces a wall of 3 by 3 panels, which Ann and Bo share as a checkerboard.
@@ -34,40 +35,78 @@ test "the largest shape comes first, and ties are in reading order" {
   expect shapes_in(["..rr..", ".bbbb.", "..rr.."]).map(shape => shape.runs[0].y) == [1, 0, 2]
 }
 
-// A slow model of a wall of 6 by 6 cells, numbered in reading order. Each cell takes the lowest
-// label of any cell that it touches, until none changes.
-fn model_shapes(cells: [Color?], artists: [Text]) -> List<List<Int>> {
-  all = List.filled_by(36, at => Int(at))
-  var labels = copy all, has_changed = true
-  while has_changed {
-    has_changed = false
-    for a in all {
-      for b in all {
-        touch = (a % 6 - b % 6).abs() <= 1 and (a / 6 - b / 6).abs() <= 1
-        if touch and cells[a] == cells[b] and labels[b] < labels[a] {
-          labels[a] = labels[b]
-          has_changed = true
-        }
-      }
+test "a shape passes a window at a corner, and lists panels by their numbers" {
+  plan = samples.plan(3, 2, [Rect { x: 0, y: 0, width: 3, height: 3 }])
+  design =
+    drawn(0, 0, ["###......", "###......", "###b.....", "..b......", ".........", "........."])
+  runs: List<Run> = [Run { x: 3, y: 2, length: 1 }, Run { x: 2, y: 3, length: 1 }]
+  expect spanning(design, Mural(plan, ["ann", "bo", "cy"]))
+    == [Shape { color: 2, cells: 2, panels: [0, 2], artists: ["ann", "cy"], runs }]
+}
+
+data Cell { y: Int, x: Int, color: Color }
+
+// A slow model. The painted cells are numbered in reading order, and each takes the lowest number
+// of any cell of its color that it touches, until none changes.
+fn model_shapes(cells: [Cell], mural: Mural) -> List<Shape> {
+  all = List.filled_by(cells.size, at => Int(at))
+  touching = cells.map(a => all.filter(at => {
+    b = cells[at]
+    a.color == b.color and (a.x - b.x).abs() <= 1 and (a.y - b.y).abs() <= 1
+  }))
+
+  var labels = copy all
+  loop {
+    lower =
+      touching.map(others => others.map(at => labels[at]).min() else panic("it touches itself"))
+    if lower == labels { break }
+    labels = lower
+  }
+
+  groups = all.group_by(at => labels[at]).values().sorted_by(group => (-group.size, group[0]))
+  shapes = groups.map(group => model_shape(group.map(at => cells[at]), mural))
+  shapes.filter(shape => shape.artists.size > 1)
+}
+
+fn model_shape(cells: [Cell], mural: Mural) -> Shape {
+  var panels = List<Int>(), artists = List<Text>()
+  for number, panel in mural.panels {
+    area = mural.plan.wall.area_of(panel.slot)
+    if cells.any(cell => area.has(cell.x, cell.y)) {
+      panels.push(number)
+      artists.push_unique(panel.artist)
     }
   }
 
-  painted = all.filter(at => cells[at] is some(color) and color != 0)
-  painted.group_by(at => labels[at]).values().filter(group => {
-    Set.of(group.map(at => artists[at / 18 * 2 + at % 6 / 3])).size > 1
+  runs = cells.filter(cell => not cells.has(Cell { ..cell, x: cell.x - 1 })).map(start => {
+    var length = 1
+    while cells.has(Cell { ..start, x: start.x + length }) { length += 1 }
+    Run { x: start.x, y: start.y, length }
   })
+
+  Shape { color: cells[0].color, cells: cells.size, panels, artists, runs }
 }
 
-test "tracing matches a slow model" (seed: u64) {
+test "tracing matches a slow model, in every detail and in order" (seed: u64) {
   var rng = random.new(seed)
-  choices: [Color?; 4] = [none, 0, 1, 2]
-  cells = List.filled_by(36, _ => choices[rng.below(4)])
-  mural = Mural(samples.plan(2, 2), ["ann", "bo", "cy"])
-  design = Picture.of(mural.plan.wall.area(), (x, y) => cells[y * 6 + x])
+  mural = samples.random_mural(edit rng) else return
+  wall = mural.plan.wall
+  area = wall.area()
 
-  traced = spanning(design, mural).map(shape => {
-    shape.runs.flat_map(run => List.filled_by(run.length, step => run.y * 6 + run.x + step))
+  // With fewer kinds of cell, the shapes are larger.
+  choices: [Color?; 4] = [0, 1, 2, none]
+  kinds = 2 + rng.below(3)
+  chosen = List.filled_by(area.width * area.height, _ => choices[rng.below(kinds)])
+  design = Picture.of(area, (x, y) => {
+    if wall.is_paintable(x, y) { chosen[y * area.width + x] } else { none }
   })
 
-  expect traced.sorted() == model_shapes(cells, mural.panels.map(panel => panel.artist))
+  var cells = List<Cell>()
+  for y, row in design.rows {
+    for x, cell in row {
+      if cell is some(color) and color != 0 { cells.push(Cell { y, x, color }) }
+    }
+  }
+
+  expect spanning(design, mural) == model_shapes(cells, mural)
 }
