@@ -95,7 +95,6 @@ pub fn read(rows: [Text], area: Rect, plan: Plan) -> Picture {
     }
   }
 
-  prove are_as_large_as(rows, area)
   Picture.of(area, (x, y) => color_of(rows[y - area.y][x - area.x], plan.palette))
 }
 

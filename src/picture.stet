@@ -55,7 +55,6 @@ pub proof fn same_cells_make_the_same_picture(first: Picture, second: Picture) {
 
   area = first.area
   prove every down in 0..area.height { first.rows[down] == second.rows[down] } by {
-    prove first.rows[down].size == area.width and second.rows[down].size == area.width
     prove every across in 0..area.width {
       first.rows[down][across] == second.rows[down][across]
     } by {

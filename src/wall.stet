@@ -81,10 +81,6 @@ pub fn Wall.paintable_cells(self, area: Rect) -> Int {
     }
 
     for x in area.x..area.right() {
-      invariant every left in area.x..x {
-        if @is_paintable(left, y) { count > 0 }
-      }
-
       if @is_paintable(x, y) { count += 1 }
     }
   }
@@ -116,8 +112,6 @@ pub fn Wall.paintable_slots(self) -> List<Slot> {
 
   var slots = List<Slot>()
   for row in 0..@rows {
-    invariant @is_tiled_up_to(slots, 0, row)
-
     for column in 0..@columns {
       invariant @is_tiled_up_to(slots, column, row)
 

@@ -6,7 +6,6 @@ proof fn ascii_rows_have_a_byte_for_each_character(rows: [Text], width: Int) {
   claim every row in rows {
     if starts_with_ascii(row.bytes, width) { (row.char_count() == width) == (row.size == width) }
   } by {
-    prove row.bytes.is_boundary(width)
     count_after_ascii(row.bytes, width)
   }
 }
@@ -29,7 +28,6 @@ proof fn well_written_rows_are_ascii(rows: [Text], area: Rect, plan: Plan) {
   require is_well_written(rows, area, plan)
   claim every down, row in rows { starts_with_ascii(row.bytes, area.width) } by {
     prove every across in 0..area.width { row[across] < 128 } by {
-      prove area.has(area.x + across, area.y + down)
       prove plan.wall.is_paintable(area.x + across, area.y + down) or row[across] == '#'
     }
   }
@@ -45,7 +43,6 @@ pub proof fn rows_spell_one_picture(rows: [Text], written: Picture, plan: Plan) 
     }
   } by {
     palette.symbols_differ(plan.palette)
-    prove every x: Int, y: Int { picture.agree_at(other, written, x, y) }
     picture.same_cells_make_the_same_picture(other, written)
   }
 }
