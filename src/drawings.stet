@@ -59,6 +59,17 @@ pub spec fn is_along_edge(x: Int, y: Int, panel: Rect, depth: Int) -> Bool {
 
 pub fn Drawings.easel(self, own: OwnPanel) -> Easel {
   claim @are_the_strips(result.strips, own)
+  claim if @agree_with(own.mural_id, own.mural) {
+    every neighbor in 0..own.mural.panels.size {
+      every x: Int, y: Int {
+        if neighbor != own.number
+            and @color_at(own.mural_id, neighbor, x, y) is some(color)
+            and is_along_edge(x, y, own.area(), own.mural.plan.wall.strip_depth) {
+          any strip in result.strips { strip.picture.at(x, y) == color }
+        }
+      }
+    }
+  }
 
   // The canvas tells the artist nothing that the strips don't.
   claim result.canvas == match @pictures.row((own.mural_id, own.number)) {

@@ -8,7 +8,7 @@ import ./dealing { Status }
 import ./drawings { Easel }
 import ./geometry { Rect, Side }
 import ./notation
-import ./palette { Palette }
+import ./palette { Color, Palette }
 import ./state { State, database }
 
 pub fn add_routes(edit router: http.Router<Text>) {
@@ -18,6 +18,12 @@ pub fn add_routes(edit router: http.Router<Text>) {
 }
 
 pub data StripReply { side: Side, panel: Int, area: Rect, rows: List<Text> }
+
+pub spec fn StripReply.shows(self, x: Int, y: Int, color: Color, palette: Palette) -> Bool {
+  @area.has(x, y)
+    and @rows.get(y - @area.y)?.get(x - @area.x) is some(symbol)
+    and notation.stands_for(symbol, color, palette)
+}
 
 pub data EaselReply is Json {
   status: Status,
@@ -33,6 +39,19 @@ fn show(caller: SignedIn<Text>, request: Request, id: Str, number: Int) -> Easel
 
 // privacy.stet covers this and `finish_panel`, so new logic goes in them and not in the handlers.
 pub fn easel_reply(state: State, member_id: Str, id: Str, number: Int) -> EaselReply {
+  // Each cell along the panel's edges that a neighbor has drawn is sent, with its own symbol.
+  claim if state.is_valid() and succeeds {
+    state.murals.row(id) is some(mural) and every neighbor in 0..mural.panels.size {
+      every x: Int, y: Int {
+        if neighbor != number
+            and state.drawings.color_at(id, neighbor, x, y) is some(color)
+            and drawings.is_along_edge(x, y, result.area, mural.plan.wall.strip_depth) {
+          any strip in result.strips { strip.shows(x, y, color, mural.plan.palette) }
+        }
+      }
+    }
+  }
+
   own = access.visit(state, member_id, id).own_panel(number)
   describe(state.drawings.easel(own), own)
 }
@@ -45,6 +64,14 @@ fn describe(easel: Easel, own: OwnPanel) -> EaselReply {
     sent.panel == strip.neighbor
       and sent.area == strip.picture.area
       and notation.spells(sent.rows, strip.picture, own.mural.plan.palette)
+  }
+
+  claim every at, strip in easel.strips {
+    every x: Int, y: Int {
+      if strip.picture.at(x, y) is some(color) {
+        result.strips[at].shows(x, y, color, own.mural.plan.palette)
+      }
+    }
   }
 
   palette = own.mural.plan.palette

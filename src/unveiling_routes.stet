@@ -70,6 +70,11 @@ pub fn unveiling(state: State, people: Members, member_id: Str, id: Str) -> Unve
     }
   }
 
+  claim if succeeds {
+    state.murals.row(id)?.plan.wall is some(wall)
+      and result.paint.sum(needed => needed.cells) == wall.uncovered_cells(wall.area())
+  }
+
   visit = access.visit(state, member_id, id)
   describe(state.drawings.design(visit), visit.mural, people)
 }
