@@ -10,6 +10,7 @@ The brief leaves these open. Each has the answer that the service gives today.
 - **In what unit is paint counted?** In cells, including the background's. The brief gives no size for a cell.
 - **Who is in the collective?** Everyone with an account, and anyone who can reach the service may make one. An organizer may name any member as an artist, without an invitation.
 - **Who unveils the wall?** Its organizer, once every panel is finished. Until then the organizer sees no more of the drawings than any artist.
+- **May the organizer look at strips by borrowing panels?** Yes. They can hand an open panel to themselves, view it and hand it back, unless they have one of its neighbors. Panel by panel, that shows them strips all over the wall, though never a cell beyond one.
 
 ## Rules that must always hold
 1. Two panels that share an edge are never open for drawing at once.
@@ -18,6 +19,8 @@ The brief leaves these open. Each has the answer that the service gives today.
 4. A line that I draw to the edge is continued by the neighbor who draws after me, unless it meets a door or a window, or another line takes the corner.
 5. We are never stuck: while a panel is unfinished, one is open, and some drawing of it will be accepted.
 6. Nobody paints over a door or a window, or changes a panel that I have finished.
+7. Every paintable cell is in exactly one panel, and the unveiled design is what we drew.
+8. Only the organizer, or a stand-in once they're gone, unveils a mural, hands over a panel or deletes it. An unveiled mural stays unveiled.
 
 ## Other rules
 - Every panel gets its artist when the mural is planned, and each artist gets at least one. The organizer needn't be an artist.

@@ -61,14 +61,30 @@ A refusal has an `error` code, a `message`, and often the `field` at fault, such
 
 ## How it's checked
 
-**Proved,** trusting the library's sign-in and store:
+The proofs trust the library's sign-in and store. They're about calls that return, so they only rule out a panic where that's said.
+
+**Proved of the saved data, for every route and job** (src/mural.stet and src/state.stet):
 - Two panels that share an edge are never open at once, and never have the same artist.
-- Until every panel is finished, one is open, and the mural isn't unveiled.
-- An artist's view holds only their own drawing, or a sketch made from the strips, and neighbors' cells that are within the strip's depth of their panel's edge. The joined design is refused until the unveiling. That the routes pass the real caller, and send nothing more, is only tested.
-- A drawing passes the line check exactly when it continues the lines in its strips, and the sketch always passes. That every finished neighbor has its whole strip there is only tested.
-- A drawing that's read from a request has a color for each paintable cell, and none on a door or a window.
-- Each color's count is its number of cells in the design, and the counts in the unveiling add up to the number of paintable cells.
+- Until every panel is finished, one is open, and the mural isn't unveiled. Once it's unveiled, it stays so.
+- Every paintable cell is in exactly one panel. A panel has a drawing exactly when it's finished, with a palette color in each paintable cell and none on a door or a window. The proofs below rely on these two, and they aren't checked again when the data is loaded.
+- A plan, the places of its panels and a finished panel never change. A drawing is saved once, by its panel's artist, and is only deleted with its mural.
+- Only the organizer unveils a mural, hands over its panels or deletes it. Once their account is gone, only its artists do, or it's deleted when the whole crew is gone. That they aren't turned away is only tested.
 
-**Checked as it runs:** a plan and a finished panel never change, only a panel's artist saves its drawing, each finished panel has one drawing, and the joined design leaves no paintable cell blank.
+**Proved of drawing and unveiling:**
+- The reply or refusal for viewing a panel, sending a drawing or asking for the unveiling doesn't depend on any cell that the caller may not see (src/privacy.stet). Before the unveiling, they may see their own drawings, and the cells within a strip's depth straight across an edge of a panel that has been dealt to them. The compiler keeps the other handlers from calling for a drawing. That each handler passes the real caller, and that no write copies a drawing's colors to somewhere else, is only tested. Nothing checks how long a reply takes.
+- An artist is shown the whole strip of every finished neighbor, in its true colors. The `side` that a strip is labeled with is only tested.
+- The rows of a drawing can be read exactly when they're the panel's size, with a palette symbol in each paintable cell and `#` in the rest. It then passes the line check exactly when it continues the lines in its neighbors' saved drawings. So a line that reaches an edge only ends at a door, a window or a corner that another line takes.
+- The sketch that an open panel's artist is shown is accepted if they send it back, and an unveiled wall is sent to all of its crew (src/progress.stet).
+- Each cell of the unveiled design has the symbol that its artist sent. Joining the drawings never panics, so none is found missing. That tracing the shapes, counting the paint and writing the rows don't panic is only tested.
+- Each color's count in the unveiling is its number of cells in the design, and the counts add up to the number of paintable cells.
 
-**Only tested:** that the design is what the artists drew, tracing shapes (against a slow model), sharing panels evenly, who may use each route, requests that race, and surviving crashes and disk faults. test/run.stet paints the largest wall on the built server.
+The claims and the code share their idea of which cells a rectangle or a picture has, and which are paintable. Those small functions are only tested.
+
+**Only checked as it runs:** a mural has no more drawings than finished panels, and a member organizes at most 100 murals.
+
+**Only tested:**
+- Tracing shapes, against a slow model that compares all of each shape, on random walls with panels left out.
+- Finding an artist for every panel, sharing panels evenly, and opening one panel for each artist in a wave.
+- Who may read a mural's plan and progress, and that no route mixes two crews' murals.
+- That no route at all tells what's beyond a strip, by playing a scene in two worlds. The scenes have strips 1 and 2 deep, a corner, hand-overs, a stand-in and a finished wall.
+- Requests that race, and surviving crashes and disk faults. test/run.stet paints the largest wall on the built server.

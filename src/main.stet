@@ -12,7 +12,7 @@ import ./accounts
 import ./drawings { Drawings }
 import ./mural_routes
 import ./panel_routes
-import ./privacy
+import ./privacy  // Nothing calls this or `progress`. They're imported so that they're proved.
 import ./progress
 import ./state { database }
 import ./unveiling_routes
