@@ -1,6 +1,6 @@
 // Steps for the tests that run the real server on a simulated network, disk and clock.
 import json
-import server/scenarios { Reply, TestClient, anonymous, as_user }
+import server/scenarios { Reply, TestClient, anonymous, as_user, stored_rows }
 import ./main
 import ./mural { Plan }
 
@@ -43,3 +43,6 @@ pub fn statuses(member: TestClient, mural: Str) -> Text {
 pub fn hand_over(organizer: TestClient, mural: Str, number: Int, name: Str) -> Reply {
   organizer.put("{mural}/panels/{number}/artist", json.object().put("name", name).finish())
 }
+
+// The size of every table as text, including the library's own.
+pub fn stored_bytes() -> Int { stored_rows().sum(row => row.key.size + row.value.size) }
