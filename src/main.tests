@@ -1,12 +1,13 @@
 // Tests of the server as a whole. The ones that take `set_up_crew` try every route.
+import random
 import server/access_test { Customer }
 import server/request_search
-import server/scenarios { anonymous }
+import server/scenarios { anonymous, stored_rows }
 import server/two_worlds
 import ./mural { Plan }
 import ./palette { Paint }
 import ./samples
-import ./scenes { draw, hand_over, log_in, plan_mural, sign_up, with_server }
+import ./scenes { draw, hand_over, log_in, plan_mural, sign_up, statuses, with_key, with_server }
 
 fn set_up_crew(name: Str) -> Customer {
   (organizer, spare, artist) = (sign_up(name), log_in(name), sign_up("{name}2"))
@@ -63,5 +64,31 @@ test "neither a neighbor nor the organizer can tell what's beyond the strip" wit
     expect hand_over(bo, mural, 0, "bo").status() == 403
     expect organizer.post("{mural}/unveiling", "").status() == 409
     expect bo.post("{mural}/unveiling", "").status() == 403
+  })
+}
+
+// The library stores the response to each write that has a key, and no quota of ours counts those.
+test "whatever was sent with a key, nothing of a deleted mural is kept" (seed: u64) with scenarios {
+  var rng = random.new(seed)
+  planned = samples.random_mural(edit rng) else return
+  with_server(() => {
+    (ann, bo) = (sign_up("ann"), sign_up("bo"))
+    mural = plan_mural(with_key(ann, "plan"), planned.plan, ["ann", "bo"])
+    while statuses(ann, mural).words().list().find("open") is some(number) {
+      artist = if ann.get(mural).text_at("panels.{number}.artist") == "ann" { ann } else { bo }
+      expect hand_over(with_key(ann, "hand-{number}"), mural, number, artist.name).status() == 204
+
+      panel = "{mural}/panels/{number}"
+      sketch = "\{\"rows\":{artist.get(panel).json_at("rows")}}"
+      expect with_key(artist, "draw-{number}").put(panel, sketch).status() == 204
+    }
+
+    expect with_key(ann, "unveil").post("{mural}/unveiling", "").status() == 200
+    expect with_key(ann, "delete").delete(mural).status() == 204
+    for row in stored_rows() {
+      expect row.value.size < 500
+      expect not row.value.contains(planned.plan.title)
+      expect not planned.plan.palette.any(paint => row.value.contains(paint.hex))
+    }
   })
 }

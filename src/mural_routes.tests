@@ -1,6 +1,6 @@
 import server/scenarios { anonymous }
 import ./samples
-import ./scenes { plan_json, plan_mural, sign_up, stored_bytes, with_server }
+import ./scenes { plan_json, plan_mural, sign_up, stored_bytes, with_key, with_server }
 
 test "planning a mural deals its first wave, around a door" with scenarios {
   with_server(() => {
@@ -64,7 +64,7 @@ test "a deleted mural takes up no room, even if it was planned with a key" with 
   with_server(() => {
     (ann, _) = (sign_up("ann"), sign_up("bo"))
     before = stored_bytes()
-    retrier = ann.with_header("idempotency-key", "first")
+    retrier = with_key(ann, "first")
     expect ann.delete(plan_mural(retrier, samples.plan(32, 32), ["ann", "bo"])).status() == 204
     expect stored_bytes() - before < 1_000
   })

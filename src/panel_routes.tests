@@ -2,7 +2,7 @@ import tasks
 import server/scenarios
 import ./mural { Plan }
 import ./samples
-import ./scenes { draw, hand_over, plan_mural, sign_up, statuses, with_server }
+import ./scenes { draw, hand_over, plan_mural, sign_up, statuses, with_key, with_server }
 import ./wall { Wall }
 
 test "the next wave is dealt when the last open panel is finished" with scenarios {
@@ -94,7 +94,7 @@ test "whatever fails, an accepted drawing is kept, and a retry finishes the pane
   with_server(() => {
     (ann, bo) = (sign_up("ann"), sign_up("bo"))
     mural = plan_mural(ann, samples.plan(2, 1), ["ann", "bo"])
-    retrier = ann.with_header("idempotency-key", "first")
+    retrier = with_key(ann, "first")
     reply = simulate(() => draw(retrier, mural, 0, "... rrr ..."))
     if reply.end is :status(204) { expect statuses(ann, mural) == "finished open" }
 

@@ -14,6 +14,10 @@ fn enter(path: Str, name: Str) -> TestClient {
   as_user(name).with_login(anonymous().post(path, login))
 }
 
+pub fn with_key(member: TestClient, key: Str) -> TestClient {
+  member.with_header("idempotency-key", key)
+}
+
 pub fn plan_json(plan: Plan, artists: List<Text>) -> Text {
   json.object()
     .put("title", plan.title)
