@@ -35,4 +35,5 @@ The brief leaves these open. Each has the answer that the service gives today.
 - A member's name can't have an @.
 - A wall has up to 32 columns and 32 rows of panels, 262,144 cells and 100 openings, which may overlap. A panel's sides are 3 to 64 cells, and a strip is 1 to 8 deep, or 1 if the plan doesn't say.
 - A palette has 2 to 63 colors, each with its own letter, digit or dot. A title has up to 200 characters, and a color's name 60.
+- A plan that's sent again with the same `idempotency-key` makes no second mural. Its reply shows the first as it is now, or is 404 if that has been deleted.
 - A member organizes at most 100 murals at a time.

@@ -58,18 +58,26 @@ fn describe(id: Str, mural: Mural, people: Members) -> MuralReply {
 
 data NewMural is Json { title: Title, artists: List<Text>, wall: Wall, palette: Palette }
 
-fn create(caller: SignedIn<Text>, request: Request, new: NewMural) -> Response {
-  database.write(request, caller, (state, tx) => {
+data Planned is Json { id: Text }
+
+// With an idempotency key, the write's response is stored for a day, even if the mural is deleted.
+// So it's just the id, and the reply is worked out afterward.
+fn create(caller: SignedIn<Text>, request: Request, new: NewMural) -> Created<MuralReply> {
+  response = database.write(request, caller, (state, tx) => {
     artists = List.filled_by(new.artists.size, at => {
       accounts.member_id(tx.members, "artists[{at}]", new.artists[at])
     })
 
     plan = Plan { title: new.title, organizer: tx.user_id, wall: new.wall, palette: new.palette }
-    mural = Mural(plan, artists)
     id = tx.new_id()
-    state.murals.insert(id, mural)
-    Created(describe(id, mural, tx.members)).respond()
+    state.murals.insert(id, Mural(plan, artists))
+    Created(Planned { id }).respond()
   })
+
+  body = response.bytes()?.utf8() else panic("the write's response isn't text")
+  planned = json.try_decode<Planned>(body) else panic("the write's response has no id")
+  visit = access.visit(database.state(), caller.id, planned.id)
+  Created(describe(planned.id, visit.mural, database.members()))
 }
 
 type PageSize = Int where 1 <= it <= 200

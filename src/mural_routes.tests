@@ -1,6 +1,6 @@
 import server/scenarios { anonymous }
 import ./samples
-import ./scenes { plan_json, plan_mural, sign_up, stored_bytes, with_key, with_server }
+import ./scenes { draw, plan_json, plan_mural, sign_up, stored_bytes, with_key, with_server }
 
 test "planning a mural deals its first wave, around a door" with scenarios {
   with_server(() => {
@@ -67,5 +67,24 @@ test "a deleted mural takes up no room, even if it was planned with a key" with 
     retrier = with_key(ann, "first")
     expect ann.delete(plan_mural(retrier, samples.plan(32, 32), ["ann", "bo"])).status() == 204
     expect stored_bytes() - before < 1_000
+  })
+}
+
+test "a repeated plan makes no second mural, and shows the first as it is now" with scenarios {
+  with_server(() => {
+    (ann, _) = (sign_up("ann"), sign_up("bo"))
+    (retrier, plan) = (with_key(ann, "first"), plan_json(samples.plan(2, 1), ["ann", "bo"]))
+    first = simulate(() => retrier.post("/murals", plan))
+    again = retrier.post("/murals", plan)
+    mural = "/murals/{again.text_at("id")}"
+    expect again.status() == 201 and again.body == ann.get(mural).body
+    if first.end is :status(201) { expect first.body == again.body }
+    expect retrier.post("/murals", plan.replace("River", "Sea")).text_at("error") == "key_reused"
+
+    expect draw(ann, mural, 0, "... ... ...").status() == 204
+    expect retrier.post("/murals", plan).int_at("wave") == 2
+    expect ann.delete(mural).status() == 204
+    expect retrier.post("/murals", plan).status() == 404
+    expect ann.get("/murals").int_at("murals.size") == 0
   })
 }
