@@ -130,3 +130,28 @@ test "an unveiled mural stays unveiled" {
   unveiled.edit_mural("0", mural => mural.unveil())
   expect allows(veiled, unveiled, "ann") and not allows(unveiled, veiled, "ann")
 }
+
+// Ann and Bo have finished this wall of 110 panels.
+fn add_painted_mural(edit state: State, id: Str) {
+  var mural = Mural(samples.plan(11, 10), ["ann", "bo"])
+  while mural.panels.find_where(panel => panel.status is :open) is some(number) {
+    mural.finish(number)
+  }
+
+  state.murals.insert(id, mural)
+  for number, panel in mural.panels {
+    own = access.visit(state, panel.artist, id).own_panel(number)
+    state.drawings.add(own, state.drawings.easel(own).canvas)
+  }
+}
+
+// Other writers wait for a change, so the store asks that one keep to 10,000 rows.
+test "a member's many murals aren't deleted in one long change" {
+  var state = State {}, tx = saved_state.fake_tx("", Moment.epoch())
+  ids = List.filled_by(100, at => "{at}")
+  for id in ids { add_painted_mural(edit state, id) }
+
+  before = ids.sum(id => state.drawings.count(id))
+  state.remove_member(edit tx, "ann")
+  expect 0 < before - ids.sum(id => state.drawings.count(id)) <= 10_000
+}
