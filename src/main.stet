@@ -14,13 +14,16 @@ import ./mural_routes
 import ./panel_routes
 import ./privacy  // Nothing calls this or `progress`. They're imported so that they're proved.
 import ./progress
-import ./state { database }
+import ./state { State, database }
 import ./unveiling_routes
 
 // A drawing only reaches a reply through the functions that privacy.stet covers.
 claim never uses Drawings.easel except [panel_routes.easel_reply]
 claim never uses Drawings.add except [panel_routes.finish_panel]
 claim never uses Drawings.design except [unveiling_routes.unveiling]
+
+// Deleting many murals in one change would hold up every writer. These two only delete a few.
+claim never uses State.remove_mural except [mural_routes.delete, State.remove_member]
 
 fn add_routes(edit router: http.Router<Text>) {
   accounts.add_routes(edit router)

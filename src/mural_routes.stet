@@ -103,7 +103,7 @@ fn show(caller: SignedIn<Text>, request: Request, id: Str) -> MuralReply {
   describe(id, mural, database.members())
 }
 
-fn delete(caller: SignedIn<Text>, request: Request, id: Str) -> Response {
+pub fn delete(caller: SignedIn<Text>, request: Request, id: Str) -> Response {
   database.write(request, caller, (state, tx) => {
     access.visit(state, tx.user_id, id).permit_organizing(tx.members)
     state.remove_mural(id)

@@ -47,6 +47,9 @@ pub fn State.remove_mural(edit self, id: Str) {
 
 // A mural is shared work, so it's kept until the last of its crew has deleted their account.
 pub fn State.remove_member(edit self, edit tx: Tx, member_id: Str) {
+  // Other writers wait for a change, so it keeps to 10,000 rows. A mural has up to 1,025.
+  claim State.remove_mural.calls.size * 1_025 <= 10_000
+
   var abandoned = List<Text>()
   for row in @murals.all_with_key(it => it.crew, member_id) {
     invariant every id in abandoned {
