@@ -1,4 +1,4 @@
-import server/scenarios { anonymous, becomes_true, day, stored_rows, wait }
+import server/scenarios { anonymous, becomes_true, day, kill, start, stored_rows, wait }
 import ./samples
 import ./scenes { draw, hand_over, plan_mural, sign_up, with_server }
 
@@ -33,6 +33,26 @@ test "a mural outlives its organizer, and goes with the last of its crew" with s
     expect cy.get("{mural}/unveiling").status() == 200 and stored_rows("murals").size == 1
     expect cy.delete("/me").status() == 204
     expect becomes_true(1m, () => stored_rows("murals").is_empty())
+  })
+}
+
+test "however many murals a crew leaves, they all go, and no other does" with scenarios {
+  count = each(1, 4, 5, 13)
+  with_server(() => {
+    (ann, bo, cy) = (sign_up("ann"), sign_up("bo"), sign_up("cy"))
+    for _ in 0..count {
+      _ = plan_mural(ann, samples.plan(2, 1), ["bo", "cy"])
+      mural = plan_mural(ann, samples.plan(2, 1), ["ann", "bo"])
+      expect draw(ann, mural, 0, "... rrr ...").status() == 204
+    }
+
+    expect ann.delete("/me").status() == 204
+    wait(1m)
+    expect bo.delete("/me").status() == 204
+    kill()
+    start([])
+    wait(1m)
+    expect stored_rows("murals").size == count and cy.get("/murals").int_at("murals.size") == count
   })
 }
 

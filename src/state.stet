@@ -45,21 +45,27 @@ pub fn State.remove_mural(edit self, id: Str) {
   @drawings.remove_mural(id)
 }
 
-// A mural is shared work, so it's kept until the last of its crew has deleted their account.
-pub fn State.remove_member(edit self, edit tx: Tx, member_id: Str) {
+const murals_per_batch = 4
+
+// A mural is shared work, so it's kept until the last of its crew has deleted their account. This
+// deletes one batch of those, and returns whether there may be more.
+pub fn State.remove_member(edit self, edit tx: Tx, member_id: Str) -> Bool {
   // Other writers wait for a change, so it keeps to 10,000 rows. A mural has up to 1,025.
   claim State.remove_mural.calls.size * 1_025 <= 10_000
 
   var abandoned = List<Text>()
   for row in @murals.all_with_key(it => it.crew, member_id) {
+    invariant abandoned.size < murals_per_batch
     invariant every id in abandoned {
       @murals.row(id) is some(mural) and is_abandoned(mural, tx.members)
     }
 
     if row.value().crew().all(id => tx.members.get(id) is none) { abandoned.push(row.key()) }
+    if abandoned.size == murals_per_batch { break }
   }
 
   for id in abandoned { @remove_mural(id) }
+  abandoned.size == murals_per_batch
 }
 
 pub State is saved_state.Stored {

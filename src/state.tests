@@ -152,6 +152,6 @@ test "a member's many murals aren't deleted in one long change" {
   for id in ids { add_painted_mural(edit state, id) }
 
   before = ids.sum(id => state.drawings.count(id))
-  state.remove_member(edit tx, "ann")
+  expect state.remove_member(edit tx, "ann")
   expect 0 < before - ids.sum(id => state.drawings.count(id)) <= 10_000
 }
