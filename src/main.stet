@@ -22,6 +22,11 @@ claim never uses Drawings.easel except [panel_routes.easel_reply]
 claim never uses Drawings.add except [panel_routes.finish_panel]
 claim never uses Drawings.design except [unveiling_routes.unveiling]
 
+// And only these handlers call those, each with a claim that it does so for its own caller.
+claim never uses panel_routes.easel_reply except [panel_routes.show]
+claim never uses panel_routes.finish_panel except [panel_routes.finish]
+claim never uses unveiling_routes.unveiling except [unveiling_routes.show]
+
 // Deleting many murals in one change would hold up every writer. These two only delete a few.
 claim never uses State.remove_mural except [mural_routes.delete, State.remove_member]
 

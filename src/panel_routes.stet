@@ -33,7 +33,9 @@ pub data EaselReply is Json {
   strips: List<StripReply>,
 }
 
-fn show(caller: SignedIn<Text>, request: Request, id: Str, number: Int) -> EaselReply {
+pub fn show(caller: SignedIn<Text>, request: Request, id: Str, number: Int) -> EaselReply {
+  claim before easel_reply(member_id: viewer) { viewer == caller.id }
+
   database.read(request, state => easel_reply(state, caller.id, id, number))
 }
 
@@ -92,7 +94,7 @@ fn describe(easel: Easel, own: OwnPanel) -> EaselReply {
 
 data NewDrawing is Json { rows: List<Text> }
 
-fn finish(
+pub fn finish(
   caller: SignedIn<Text>,
   request: Request,
   id: Str,
@@ -100,6 +102,8 @@ fn finish(
   new: NewDrawing,
 ) -> Response {
   database.write(request, caller, (state, tx) => {
+    claim before finish_panel(member_id: artist) { artist == (old tx).user_id }
+
     finish_panel(edit state, tx.user_id, id, number, new.rows)
     http.empty(204)
   })

@@ -47,7 +47,9 @@ fn unveil(caller: SignedIn<Text>, request: Request, id: Str) -> Unveiling {
   show(caller, request, id)
 }
 
-fn show(caller: SignedIn<Text>, request: Request, id: Str) -> Unveiling {
+pub fn show(caller: SignedIn<Text>, request: Request, id: Str) -> Unveiling {
+  claim before unveiling(member_id: viewer) { viewer == caller.id }
+
   people = database.members()
   database.read(request, state => unveiling(state, people, caller.id, id))
 }
