@@ -4,6 +4,7 @@
 The brief leaves these open. Each has the answer that the service gives today.
 
 - **What is a line, and when is it continued?** The palette's first color is the background. Any other color on a finished neighbor's edge is a line, and the cell straight across must have that color too.
+- **May a line end at a neighbor that's already finished?** Yes. If Ann finishes a blank panel, Bo may draw a line up to her edge, and the unveiled wall has it stop there. So only the earlier artist's lines are checked. The alternative is to refuse Bo's drawing, which would leave him no choice in the cells along that edge.
 - **What if two lines of different colors reach the same corner cell?** No drawing could continue both, so either color is accepted there.
 - **May one artist draw two neighboring panels?** No, since they would know more of a neighbor than its strip. So a mural needs at least two artists.
 - **What is a shape?** Cells of one color, other than the background, that touch by a side or a corner.

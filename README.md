@@ -73,7 +73,7 @@ The proofs trust the library's sign-in and store. They're about calls that retur
 **Proved of drawing and unveiling:**
 - The reply or refusal for viewing a panel, sending a drawing or asking for the unveiling doesn't depend on any cell that the caller may not see (src/privacy.stet). Before the unveiling, they may see their own drawings, and the cells within a strip's depth straight across an edge of a panel that has been dealt to them. Those handlers only ask for their own caller, and the compiler keeps the others from calling for a drawing. That no write copies a drawing's colors to somewhere else is only tested. Nothing checks how long a reply takes.
 - An artist is shown the whole strip of every finished neighbor, in its true colors. The `side` that a strip is labeled with is only tested.
-- The rows of a drawing can be read exactly when they're the panel's size, with a palette symbol in each paintable cell and `#` in the rest. It then passes the line check exactly when it continues the lines in its neighbors' saved drawings. So a line that reaches an edge only ends at a door, a window or a corner that another line takes.
+- The rows of a drawing can be read exactly when they're the panel's size, with a palette symbol in each paintable cell and `#` in the rest. It then passes the line check exactly when it continues the lines in its neighbors' saved drawings. So a line that's drawn to the edge of an unfinished neighbor only ends there at a door, a window or a corner that another line takes. A line that's drawn to the edge of a finished neighbor isn't checked, and may end there.
 - The sketch that an open panel's artist is shown is accepted if they send it back, and an unveiled wall is sent to all of its crew (src/progress.stet).
 - Each cell of the unveiled design has the symbol that its artist sent. Joining the drawings never panics, so none is found missing. That tracing the shapes, counting the paint and writing the rows don't panic is only tested.
 - Each color's count in the unveiling is its number of cells in the design, and the counts add up to the number of paintable cells.

@@ -172,7 +172,7 @@ pub fn Drawings.add(edit self, own: OwnPanel, drawing: Picture) {
   proved require fills(drawing, own.mural.plan, own.mural.panels[own.number].slot)
   claim if is_in_order { succeeds == (old self).are_continued_by(own, drawing) }
 
-  // A line that was drawn to the edge only ends at a door, a window or the panel's corner.
+  // A finished neighbor's line only ends at a door, a window or the panel's corner.
   claim if is_in_order and succeeds {
     every x: Int, y: Int, line: Color {
       if own.area().has(x, y) and (old self).line_reaches(own, x, y, line) {

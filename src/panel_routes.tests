@@ -61,6 +61,17 @@ test "a drawing that drops a line is refused, and its panel stays open" with sce
   })
 }
 
+// This is an open question in NOTES.md.
+test "a line may end at a neighbor that's already finished" with scenarios {
+  with_server(() => {
+    (ann, bo) = (sign_up("ann"), sign_up("bo"))
+    mural = plan_mural(ann, samples.plan(2, 1), ["ann", "bo"])
+    expect draw(ann, mural, 0, "... ... ...").status() == 204
+    expect draw(bo, mural, 1, "... rrr ...").status() == 204
+    expect ann.post("{mural}/unveiling", "").text_at("rows.1") == "...rrr"
+  })
+}
+
 test "only its artist sees or draws a panel, and not even the organizer" with scenarios {
   with_server(() => {
     (ann, bo) = (sign_up("ann"), sign_up("bo"))
