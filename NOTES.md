@@ -9,9 +9,10 @@ The brief leaves these open. Each has the answer that the service gives today.
 - **May one artist draw two neighboring panels?** No, since they would know more of a neighbor than its strip. So a mural needs at least two artists.
 - **What is a shape?** Cells of one color, other than the background, that touch by a side or a corner.
 - **In what unit is paint counted?** In cells, including the background's. The brief gives no size for a cell.
-- **Who is in the collective?** Everyone with an account, and anyone who can reach the service may make one. An organizer may name any member as an artist, without an invitation.
+- **Who is in the collective?** Everyone with an account, and anyone who can reach the service may make one. An organizer may name any member as an artist, without an invitation. The limit on murals is for each account, so a stranger with many accounts can fill the memory, at about 10 MB for each, and then nobody can save a drawing. The alternative is to need an invitation to join. Until then, run it where only the collective can reach it.
 - **Who unveils the wall?** Its organizer, once every panel is finished. Until then the organizer sees no more of the drawings than any artist.
-- **May the organizer look at strips by borrowing panels?** Yes. They can hand an open panel to themselves, view it and hand it back, unless they have one of its neighbors. Panel by panel, that shows them strips all over the wall, though never a cell beyond one.
+- **May the organizer look at strips by borrowing panels?** Yes. They can hand an open panel to themselves, view it and hand it back, unless they have one of its neighbors. Panel by panel, that shows them strips all over the wall, though never a cell beyond one. Refusing a hand-over to oneself wouldn't stop an organizer with a second account.
+- **How thin must a strip be?** The organizer chooses, as long as strips from opposite sides leave a panel's middle hidden. That can be very little: with panels of 17 by 17 and strips 8 deep, an artist who has all four neighbors sees 288 of a panel's 289 cells. If a window covers the middle, they see the whole drawing. The alternative is to refuse a plan whose strips show more than some share of a panel's paint, which would also refuse a sliver of a panel beside a door.
 
 ## Rules that must always hold
 1. Two panels that share an edge are never open for drawing at once.
@@ -29,7 +30,6 @@ The brief leaves these open. Each has the answer that the service gives today.
 - A wave opens at most one panel for each artist, in reading order. The next is dealt when all of them are finished, and there's no deadline.
 - A panel can't be seen, even by its artist, until its wave. A finished one also shows the strips of neighbors that finished later.
 - Panels that meet only at a corner aren't neighbors, and see nothing of each other.
-- Strips from opposite sides must leave a panel's middle hidden. But if openings cover the middle, all of its paint may lie in its strips.
 - A panel can't be handed to someone who has one of its neighbors, but it can to someone who already has one open. An artist who's left with no panel leaves the crew.
 - Deleting an account takes the password, from ten minutes after logging in. That member's drawings stay, with null for their name, and their unfinished panels wait to be handed over.
 - Once the organizer's account is gone, any of the crew may do what the organizer could. A mural is deleted with the last account in its crew.

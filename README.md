@@ -69,6 +69,7 @@ The proofs trust the library's sign-in and store. They're about calls that retur
 - Every paintable cell is in exactly one panel. A panel has a drawing exactly when it's finished, with a palette color in each paintable cell and none on a door or a window. The proofs below rely on these two, and they aren't checked again when the data is loaded.
 - A plan, the places of its panels and a finished panel never change. A drawing is saved once, by its panel's artist, and is only deleted with its mural.
 - Only the organizer unveils a mural, hands over its panels or deletes it. Once their account is gone, only its artists do, or it's deleted when the whole crew is gone. That they aren't turned away is only tested.
+- Clearing up after a deleted account removes fewer than ten murals in one change, since other writers wait for it. That they all go in the end is only tested.
 
 **Proved of drawing and unveiling:**
 - The reply or refusal for viewing a panel, sending a drawing or asking for the unveiling doesn't depend on any cell that the caller may not see (src/privacy.stet). Before the unveiling, they may see their own drawings, and the cells within a strip's depth straight across an edge of a panel that has been dealt to them. Those handlers only ask for their own caller, and the compiler keeps the others from calling for a drawing. That no write copies a drawing's colors to somewhere else is only tested. Nothing checks how long a reply takes.
@@ -87,4 +88,5 @@ The claims and the code share their idea of which cells a rectangle or a picture
 - Finding an artist for every panel, sharing panels evenly, and opening one panel for each artist in a wave.
 - Who may read a mural's plan and progress, and that no route mixes two crews' murals.
 - That no route at all tells what's beyond a strip, by playing a scene in two worlds. The scenes have strips 1 and 2 deep, a corner, hand-overs, a stand-in and a finished wall.
+- That a repeated plan makes one mural, and that the responses stored for idempotency keys are small and keep nothing of a mural but its id.
 - Requests that race, and surviving crashes and disk faults. test/run.stet paints the largest wall on the built server.
