@@ -1,17 +1,8 @@
 # Notes
 
 ## Open questions
-The brief leaves these open. Each has the answer that the service gives today.
+Each has the answer that the service gives today.
 
-- **What is a line, and when is it continued?** The palette's first color is the background. Any other color on a finished neighbor's edge is a line, and the cell straight across must have that color too.
-- **May a line end at a neighbor that's already finished?** Yes. If Ann finishes a blank panel, Bo may draw a line up to her edge, and the unveiled wall has it stop there. So only the earlier artist's lines are checked. The alternative is to refuse Bo's drawing, which would leave him no choice in the cells along that edge.
-- **What if two lines of different colors reach the same corner cell?** No drawing could continue both, so either color is accepted there.
-- **May one artist draw two neighboring panels?** No, since they would know more of a neighbor than its strip. So a mural needs at least two artists.
-- **What is a shape?** Cells of one color, other than the background, that touch by a side or a corner.
-- **In what unit is paint counted?** In cells, including the background's. The brief gives no size for a cell.
-- **Who is in the collective?** Everyone with an account, and anyone who can reach the service may make one. An organizer may name any member as an artist, without an invitation. The limit on murals is for each account, so a stranger with many accounts can fill the memory, at about 10 MB for each, and then nobody can save a drawing. The alternative is to need an invitation to join. Until then, run it where only the collective can reach it.
-- **Who unveils the wall?** Its organizer, once every panel is finished. Until then the organizer sees no more of the drawings than any artist.
-- **May the organizer look at strips by borrowing panels?** Yes. They can hand an open panel to themselves, view it and hand it back, unless they have one of its neighbors. Panel by panel, that shows them strips all over the wall, though never a cell beyond one. Refusing a hand-over to oneself wouldn't stop an organizer with a second account.
 - **How thin must a strip be?** The organizer chooses, as long as strips from opposite sides leave a panel's middle hidden. That can be very little: with panels of 17 by 17 and strips 8 deep, an artist who has all four neighbors sees 288 of a panel's 289 cells. If a window covers the middle, they see the whole drawing. The alternative is to refuse a plan whose strips show more than some share of a panel's paint, which would also refuse a sliver of a panel beside a door.
 
 ## Rules that must always hold
@@ -23,8 +14,22 @@ The brief leaves these open. Each has the answer that the service gives today.
 6. Nobody paints over a door or a window, or changes a panel that I have finished.
 7. Every paintable cell is in exactly one panel, and the unveiled design is what we drew.
 8. Only the organizer, or a stand-in once they're gone, unveils a mural, hands over a panel or deletes it. An unveiled mural stays unveiled.
+9. While a join code is set, nobody gets an account without it.
+10. A mural that we've already begun goes on as it was planned.
 
 ## Other rules
+- The collective is everyone with an account. An organizer may name any member as an artist, without an invitation.
+- When `JOIN_CODE` is set, joining needs a `code` that matches it exactly. A missing or wrong one gets 403 `wrong_join_code`, whether or not the name is taken. When it's unset, anyone may join, and a `code` is ignored.
+- A `JOIN_CODE` of fewer than 16 characters, even an empty one, stops the server before it opens its data.
+- The server never puts the join code in a reply, the log or the saved data.
+- Logging in takes no code. Restarting with a new code ends the old one, and leaves members and their sessions as they were.
+- A line is any color but the background on a finished neighbor's edge, and the cell straight across must have that color too. If two lines of different colors reach the same corner cell, either is accepted there.
+- A later artist's line may end at a finished neighbor's edge.
+- No artist has two neighboring panels, so a mural needs at least two artists.
+- A shape is cells of one color, other than the background, that touch by a side or a corner.
+- Paint is counted in cells, including the background's.
+- The organizer unveils the wall once every panel is finished, and until then sees no more of the drawings than any artist.
+- An organizer may hand a panel to themselves, view its strips and hand it back, unless they have one of its neighbors.
 - Every panel gets its artist when the mural is planned, and each artist gets at least one. The organizer needn't be an artist.
 - A place in the grid that's all door or window gets no panel. A wall needs two panels that share an edge, and they count as sharing it even if a door covers it.
 - A wave opens at most one panel for each artist, in reading order. The next is dealt when all of them are finished, and there's no deadline.

@@ -61,7 +61,6 @@ test "a drawing that drops a line is refused, and its panel stays open" with sce
   })
 }
 
-// This is an open question in NOTES.md.
 test "a line may end at a neighbor that's already finished" with scenarios {
   with_server(() => {
     (ann, bo) = (sign_up("ann"), sign_up("bo"))
