@@ -9,6 +9,8 @@ An HTTP service where painters design a wall together without seeing the whole. 
 
 It listens on `HOST` and `PORT` (127.0.0.1:8080), and keeps its data in the folder `DATA` (data/). When it's deployed, set `HOSTS` to the names that it answers to.
 
+**When you deploy it, set `JOIN_CODE`** to a code of at least 16 characters that can't be guessed, and pass it around the collective. Without one, anyone who can reach the service may join, and a few dozen accounts can fill its memory. Those who know the code are trusted not to make accounts in bulk. To end a code, restart with a new one, which leaves members and their sessions as they were.
+
 ## A first mural
 
 ```sh
@@ -44,7 +46,8 @@ A mural's *crew* is its organizer and its artists. Anyone else gets 404 for it.
 
 | Route | Who | What it does |
 |-|-|-|
-| `POST /join`, `POST /login` | anyone | Takes a `name` and a `password`, and returns a `token` |
+| `POST /join` | anyone with the code | Takes a `name`, a `password` and, if `JOIN_CODE` is set, the `code`. Returns a `token` |
+| `POST /login` | anyone | Takes a `name` and a `password`, and returns a `token` |
 | `POST /logout`, `DELETE /me` | a member | Ends the session, or deletes the account |
 | `POST /murals` | a member | Plans a mural, and deals its first wave |
 | `GET /murals?limit=&from=` | a member | Lists their murals and their open panels. Pass a page's `next` as `from` |

@@ -8,5 +8,7 @@ limits src/main.stet
   may edit ($DATA or data) including $MORE_DATA
   // So that the rules in src/state.stet are proved for every change.
   nobody may use saved_state.Tx.skip_proof
+  // So that the join code can't reach a reply, the log or the saved data.
+  only src/admission may use settings.Secret.expose, settings.secret
   // src/privacy.stet covers these three. A new way to read a drawing needs a proof there too.
   only src/state may use src/drawings.stet except src/drawings.Drawings.easel, src/drawings.Drawings.add, src/drawings.Drawings.design

@@ -1,10 +1,12 @@
 // Signing up, logging in and leaving.
 import error
-import json { Json }
+import json { Json, RawJson }
+import settings
 import server/account
 import server/http { Anyone, NoLimit, Request, Response, SignedIn }
 import server/members { Members }
 import server/verbs { Verbs }
+import ./admission { Admission }
 import ./refusal { Refusal }
 import ./state { database, State }
 
@@ -23,10 +25,16 @@ pub fn add_routes(edit router: http.Router<Text>) {
   })
 }
 
-data NewMember is Json { name: Text, password: account.Password }
+// `code` may be any JSON, since a server with no join code ignores it.
+data NewMember is Json { name: Text, password: account.Password, code: RawJson? }
+
+fn NewMember.code_text(self) -> Text? { json.try_decode<Text>(try @code?.text()) }
 
 // server/members limits these two itself.
 fn join(_: Anyone<NoLimit>, request: Request, new: NewMember) -> Response {
+  // This comes first, so that a stranger can't learn which names are taken.
+  settings.Given<Admission>.get().permit_joining(new.code_text())
+
   // Nothing here confirms an address, so an organizer could never find a member by one.
   if new.name.has('@') { fail Refusal.name_is_address.error() }
 

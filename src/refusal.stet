@@ -18,6 +18,7 @@ pub table Refusal    | status: u16 | message: Literal {
   not_unveiled       | 409         | "The mural hasn't been unveiled."
   has_neighbor       | 409         | "That artist has a panel next to this one."
   name_is_address    | 400         | "Choose a name without an @."
+  wrong_join_code    | 403         | "Joining needs the collective's code."
 }
 
 pub fn Refusal.error(self) -> error.Error { error.new(@status, "{@message}", code: "{self}") }
