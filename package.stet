@@ -8,6 +8,9 @@ limits src/main.stet
   may edit ($DATA or data) including $MORE_DATA
   // So that the rules in src/state.stet are proved for every change.
   nobody may use saved_state.Tx.skip_proof
+  // These make an account, and the claims about the join code don't cover them.
+  nobody may use members.add_account, members.add_admin_from_env, members.add_admin_from_env_with
+  nobody may use members.sign_up, members.sign_up_by_name, members.sign_up_as_guest, members.sign_up_with_identity
   // So that the join code can't reach a reply, the log or the saved data.
   only src/admission may use settings.Secret.expose, settings.secret
   // src/privacy.stet covers these three. A new way to read a drawing needs a proof there too.

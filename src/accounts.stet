@@ -26,12 +26,16 @@ pub fn add_routes(edit router: http.Router<Text>) {
 }
 
 // `code` may be any JSON, since a server with no join code ignores it.
-data NewMember is Json { name: Text, password: account.Password, code: RawJson? }
+pub data NewMember is Json { name: Text, password: account.Password, code: RawJson? }
 
 fn NewMember.code_text(self) -> Text? { json.try_decode<Text>(try @code?.text()) }
 
 // server/members limits these two itself.
-fn join(_: Anyone<NoLimit>, request: Request, new: NewMember) -> Response {
+pub fn join(_: Anyone<NoLimit>, request: Request, new: NewMember) -> Response {
+  claim before members.sign_up_and_log_in(_, _, _, _) {
+    any settings.Given<Admission>.get() returned admission { admission.admits(new.code_text()) }
+  }
+
   // This comes first, so that a stranger can't learn which names are taken.
   settings.Given<Admission>.get().permit_joining(new.code_text())
 

@@ -18,11 +18,15 @@ pub fn Admission.from_settings() -> Admission {
   fail settings.invalid("JOIN_CODE", "must have at least 16 characters")
 }
 
-pub fn Admission.permit_joining(self, sent: Str?) {
-  claim succeeds == match @join_code {
+pub spec fn Admission.admits(self, sent: Str?) -> Bool {
+  match @join_code {
     some(code) => sent is some(text) and text == code.expose()
     none => true
   }
+}
+
+pub fn Admission.permit_joining(self, sent: Str?) {
+  claim succeeds == @admits(sent)
 
   code = @join_code else return
   is_right = sent is some(text) and sha256.constant_time_eq(text, code.expose())

@@ -18,6 +18,9 @@ import ./progress
 import ./state { State, database }
 import ./unveiling_routes
 
+// Only this handler makes an account, and it claims to do so for those who have the join code.
+claim never uses members.sign_up_and_log_in except [accounts.join]
+
 // A drawing only reaches a reply through the functions that privacy.stet covers.
 claim never uses Drawings.easel except [panel_routes.easel_reply]
 claim never uses Drawings.add except [panel_routes.finish_panel]
