@@ -1,17 +1,15 @@
-// Paints the largest wall on the built server, whose path is in PROGRAM, and then kills the server
-// to see that the mural is really on the disk.
+// Paints the largest wall on the built server, and then kills the server to see that the mural is
+// really on the disk.
 import exec
 import json { Json }
-import settings
 import unix
 import web
+import ./helpers/program
 
 const panels_across = 32
 const panel_length = 16
 const windows = 100
 
-data Login is Json { name: Text, password: Text }
-data Joined is Json { token: Text }
 data Rect is Json { x: Int, y: Int, width: Int, height: Int }
 data Paint is Json { symbol: Text, name: Text, hex: Text }
 data Panel { number: Int, artist: Text, status: Text }
@@ -19,15 +17,6 @@ data Mural is Json { id: Text, panels: List<Panel> }
 data Easel is Json { area: Rect, rows: List<Text> }
 data Count { cells: Int }
 data Unveiling is Json { rows: List<Text>, shapes: List<Count>, paint: List<Count> }
-
-// Starts the server, and waits until it says that it's ready.
-fn start() -> exec.Child {
-  program = settings.program("PROGRAM") else panic("PROGRAM isn't set")
-  options = exec.Start { output: :pipe, error: :inherit, overrides: exec.any_environment() }
-  :started(server) = exec.start(program, options) else panic("the server didn't start")
-  if Exec.stream(server, :output)?.next() is none { panic("the server didn't start") }
-  server
-}
 
 fn plan() -> Text {
   openings = List.filled_by(windows, at => Rect { x: 5 * at + 3, y: 8, width: 1, height: 1 })
@@ -68,14 +57,8 @@ fn checks(easel: Easel) -> List<Text> {
 }
 
 fn main() {
-  url = settings.url("URL") else panic("URL isn't set")
-  var server = start(), artists = Map<Text, web.Client>()
-  for name in ["ann", "bo"] {
-    var client = web.Client { site: web.site(url) }
-    login = json.encode(Login { name, password: "a long password" })
-    client.auth = web.bearer_from_secret(client.post_json<Joined>("/join", login).token, url)
-    artists[name] = client
-  }
+  var server = program.start(), artists = Map<Text, web.Client>()
+  for name in ["ann", "bo"] { artists[name] = program.sign_up(name) }
 
   organizer = artists["ann"]
   var mural = organizer.post_json<Mural>("/murals", plan())
@@ -99,7 +82,7 @@ fn main() {
   }
 
   _ = exec.stop(server, :kill, 0s)
-  server = start()
+  server = program.start()
   if artists["bo"].get_json<Unveiling>(unveiling) != wall { panic("the mural has changed") }
 
   // On Windows, :term is a kill.

@@ -1,0 +1,28 @@
+// Steps for the scripts that run the built server, whose path is in PROGRAM.
+import exec
+import json { Json }
+import settings
+import web
+
+// Starts the server, and waits until it says that it's ready.
+pub fn start() -> exec.Child {
+  program = settings.program("PROGRAM") else panic("PROGRAM isn't set")
+  options = exec.Start { output: :pipe, error: :inherit, overrides: exec.any_environment() }
+  :started(server) = exec.start(program, options) else panic("the server didn't start")
+  if Exec.stream(server, :output)?.next() is none { panic("the server didn't start") }
+  server
+}
+
+data Login is Json { name: Text, password: Text }
+data Session is Json { token: Text }
+
+pub fn sign_up(name: Str) -> web.Client { enter("/join", name) }
+pub fn log_in(name: Str) -> web.Client { enter("/login", name) }
+
+fn enter(path: Url, name: Str) -> web.Client {
+  url = settings.url("URL") else panic("URL isn't set")
+  var client = web.Client { site: web.site(url) }
+  login = json.encode(Login { name, password: "a long password" })
+  client.auth = web.bearer_from_secret(client.post_json<Session>(path, login).token, url)
+  client
+}
