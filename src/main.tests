@@ -8,6 +8,7 @@ import ./mural { Plan }
 import ./palette { Paint }
 import ./samples
 import ./scenes { draw, hand_over, log_in, plan_mural, sign_up, statuses, with_key, with_server }
+import ./wall { Wall }
 
 fn set_up_crew(name: Str) -> Customer {
   (organizer, spare, artist) = (sign_up(name), log_in(name), sign_up("{name}2"))
@@ -73,7 +74,8 @@ test "whatever was sent with a key, nothing of a deleted mural is kept" (seed: u
   planned = samples.random_mural(edit rng) else return
   with_server(() => {
     (ann, bo) = (sign_up("ann"), sign_up("bo"))
-    mural = plan_mural(with_key(ann, "plan"), planned.plan, ["ann", "bo"])
+    plan = Plan { ..planned.plan, wall: Wall { ..planned.plan.wall, strip_depth: 1 } }
+    mural = plan_mural(with_key(ann, "plan"), plan, ["ann", "bo"])
     while statuses(ann, mural).words().list().find("open") is some(number) {
       artist = if ann.get(mural).text_at("panels.{number}.artist") == "ann" { ann } else { bo }
       expect hand_over(with_key(ann, "hand-{number}"), mural, number, artist.name).status() == 204
@@ -87,8 +89,8 @@ test "whatever was sent with a key, nothing of a deleted mural is kept" (seed: u
     expect with_key(ann, "delete").delete(mural).status() == 204
     for row in stored_rows() {
       expect row.value.size < 500
-      expect not row.value.contains(planned.plan.title)
-      expect not planned.plan.palette.any(paint => row.value.contains(paint.hex))
+      expect not row.value.contains(plan.title)
+      expect not plan.palette.any(paint => row.value.contains(paint.hex))
     }
   })
 }

@@ -1,3 +1,4 @@
+import json
 import tasks
 import server/scenarios
 import ./mural { Plan }
@@ -19,31 +20,49 @@ test "the next wave is dealt when the last open panel is finished" with scenario
   })
 }
 
+// The rows of a panel of 17 by 16 that has this picture at `left` and `top`, and is otherwise
+// blank.
+fn on_blank_panel(left: Int, top: Int, picture: Str) -> List<Text> {
+  var rows = List.filled(16, ".".repeat(17))
+  for down, row in picture.words().list() {
+    rows[top + down] = (".".repeat(left) + row).pad_end(17, '.')
+  }
+
+  rows
+}
+
+// The drawings are 6 by 5, and lie around the point where the four panels meet.
 test "an artist sees a strip of each finished neighbor, and a sketch of its lines" with scenarios {
   with_server(() => {
     (ann, bo) = (sign_up("ann"), sign_up("bo"))
-    wall = Wall { columns: 2, rows: 2, panel_width: 6, panel_height: 5, strip_depth: 2 }
+    wall = Wall { columns: 2, rows: 2, panel_width: 17, panel_height: 16, strip_depth: 2 }
     mural = plan_mural(ann, Plan { ..samples.plan(2, 2), wall }, ["ann", "bo"])
     expect ann.get("{mural}/panels/0").json_at("strips") == "[]"
-    expect draw(ann, mural, 0, "bbbbb. bbbbrr bbbb.. r..... .b....").status() == 204
+    first_rows = on_blank_panel(11, 11, "bbbbb. bbbbrr bbbb.. r..... .b....")
+    expect draw(ann, mural, 0, first_rows.join(" ")).status() == 204
 
     east = bo.get("{mural}/panels/1")
-    expect east.json_at("rows") == `["......","r.....","......","......","......"]`
+    blank_above = `"..",`.repeat(11)
+    expect east.json_at("rows") == json.encode(on_blank_panel(0, 12, "r"))
     expect east.json_at("strips")
-      == `[{"side":"left","panel":0,`
-        + `"area":{"x":4,"y":0,"width":2,"height":5},"rows":["b.","rr","..","..",".."]}]`
-    expect draw(bo, mural, 1, "..bbbb r.bbbb .rbbbb ..bbbb ......").status() == 204
+      == `[{"side":"left","panel":0,"area":{"x":15,"y":0,"width":2,"height":16},"rows":[`
+        + blank_above
+        + `"b.","rr","..","..",".."]}]`
+    east_rows = on_blank_panel(0, 11, "..bbbb r.bbbb .rbbbb ..bbbb ......")
+    expect draw(bo, mural, 1, east_rows.join(" ")).status() == 204
 
     south = bo.get("{mural}/panels/2")
     expect south.int_at("strips.size") == 1 and south.text_at("strips.0.side") == "top"
-    expect south.json_at("strips.0.rows") == `["r.....",".b...."]`
-    expect draw(bo, mural, 2, ".b.... ..b... rrrrrr rrrrrr rrrrrr").status() == 204
+    expect south.json_at("strips.0.rows") == `["...........r.....","............b...."]`
+    south_rows = on_blank_panel(11, 0, ".b.... ..b... rrrrrr rrrrrr rrrrrr")
+    expect draw(bo, mural, 2, south_rows.join(" ")).status() == 204
 
     first = ann.get("{mural}/panels/0")
-    expect first.text_at("status") == "finished" and first.text_at("rows.1") == "bbbbrr"
+    expect first.text_at("status") == "finished"
+      and first.json_at("rows") == json.encode(first_rows)
     expect first.text_at("strips.0.side") == "right" and first.text_at("strips.1.side") == "bottom"
-    expect first.json_at("strips.0.rows") == `["..","r.",".r","..",".."]`
-    expect first.json_at("strips.1.rows") == `[".b....","..b..."]`
+    expect first.json_at("strips.0.rows") == `[` + blank_above + `"..","r.",".r","..",".."]`
+    expect first.json_at("strips.1.rows") == `["............b....",".............b..."]`
   })
 }
 

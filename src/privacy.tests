@@ -9,7 +9,7 @@ import ./wall { Wall }
 
 with scenarios
 
-// Olga organizes four panels of 6 cells by 5, with strips 2 deep:
+// Olga organizes four panels of 17 cells by 16, with strips 2 deep:
 //
 //     0 Ann    1 Bo
 //     2 Cy     3 Dee
@@ -25,16 +25,16 @@ data Crew {
 fn gather_crew() -> Crew {
   (olga, ann, bo) = (sign_up("olga"), sign_up("ann"), sign_up("bo"))
   (cy, dee) = (sign_up("cy"), sign_up("dee"))
-  wall = Wall { columns: 2, rows: 2, panel_width: 6, panel_height: 5, strip_depth: 2 }
+  wall = Wall { columns: 2, rows: 2, panel_width: 17, panel_height: 16, strip_depth: 2 }
   mural = plan_mural(olga, Plan { ..samples.plan(2, 2), wall }, ["ann", "bo", "cy", "dee"])
   Crew { mural, olga, ann, bo, cy, dee }
 }
 
-const blank = "...... ...... ...... ...... ......"
-const red = "rrrrrr rrrrrr rrrrrr rrrrrr rrrrrr"
+const blank = "................. ".repeat(16)
+const red = "rrrrrrrrrrrrrrrrr ".repeat(16)
 
 // This has the same two strips as `red`, and differs in every other cell.
-const blue_within = "bbbbrr bbbbrr bbbbrr rrrrrr rrrrrr"
+const blue_within = "bbbbbbbbbbbbbbbrr ".repeat(14) + "rrrrrrrrrrrrrrrrr ".repeat(2)
 
 fn Crew.draw_first(self, edit worlds: two_worlds.Worlds, outsiders: [TestClient], other: Str) {
   reply = worlds.secretly_either(

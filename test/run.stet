@@ -25,7 +25,7 @@ fn plan() -> Text {
     .put("rows", panels_across)
     .put("panel_width", panel_length)
     .put("panel_height", panel_length)
-    .put("strip_depth", 7)
+    .put("strip_depth", 2)
     .put("openings", openings)
 
   palette: List<Paint> = [
