@@ -88,3 +88,24 @@ test "a repeated plan makes no second mural, and shows the first as it is now" w
     expect ann.get("/murals").int_at("murals.size") == 0
   })
 }
+
+fn plan_with_strips(
+  width: Int,
+  height: Int,
+  strip_depth: Int,
+  columns: Int = 2,
+  rows: Int = 1,
+) -> Text {
+  wall = Wall { columns, rows, panel_width: width, panel_height: height, strip_depth }
+  plan_json(Plan { ..samples.plan(2, 1), wall }, ["ann", "bo"])
+}
+
+test "a plan is refused if its strips would show nearly all of a panel" with scenarios {
+  with_server(() => {
+    (ann, _) = (sign_up("ann"), sign_up("bo"))
+    reply = ann.post("/murals", plan_with_strips(17, 17, 8, columns: 3, rows: 3))
+    expect reply.status() == 400 and reply.text_at("error") == "strip_too_deep"
+    expect reply.text_at("field") == "wall.strip_depth"
+    expect ann.get("/murals").int_at("murals.size") == 0
+  })
+}
