@@ -3,6 +3,7 @@ import server/members { Members }
 import server/saved_state { Tx }
 import server/store
 import ./drawings { Drawings }
+import ./hiding
 import ./mural { Mural }
 
 pub data MuralIndexes { organizer: store.Index<Text>, crew: store.Index<Text> }
@@ -128,6 +129,19 @@ pub State is saved_state.Stored {
     kept_true_organizer =
       tx.keeps_rule("a mural's organizer is the member who planned it", true_organizer)
     proved require kept_true_organizer
+
+    // A mural that was saved before this rule goes on as it was planned.
+    strips_are_thin = murals.all_changes(before.murals, (_, was, now) => match (was, now) {
+      (none, some(mural)) =>
+        mural.plan.wall.strip_depth == 1 or hiding.hides_most_of_each_panel(mural.plan.wall)
+      else => true
+    })
+
+    kept_strips_are_thin = tx.keeps_rule(
+      "a new mural's strips are 1 deep, or leave more than half of each panel hidden",
+      strips_are_thin,
+    )
+    proved require kept_strips_are_thin
 
     tx.guard_rule(
       "a member organizes at most 100 murals",

@@ -3,6 +3,7 @@
 import ./access
 import ./mural { Plan }
 import ./samples
+import ./wall { Wall }
 
 // Returns whether the rules let `user_id` make this edit. Ann organizes the mural "0", and has
 // finished its first panel. The second is open for Bo.
@@ -69,6 +70,28 @@ test "drawings are removed with their mural, and only then" {
 test "a mural's organizer is the member who planned it" {
   expect is_allowed("bo", state => add_mural(edit state, "bo", 1))
   expect not is_allowed("bo", state => add_mural(edit state, "ann", 1))
+}
+
+fn mural_with_strips(length: Int, strip_depth: Int) -> Mural {
+  wall = Wall { columns: 2, rows: 1, panel_width: length, panel_height: length, strip_depth }
+  Mural(Plan { ..samples.plan(2, 1), wall }, ["ann", "bo"])
+}
+
+test "a new mural's strips are 1 deep, or leave more than half of each panel hidden" {
+  expect is_allowed("ann", state => state.murals.put("1", mural_with_strips(3, 1)))
+  expect is_allowed("ann", state => state.murals.put("1", mural_with_strips(14, 2)))
+  expect not is_allowed("ann", state => state.murals.put("1", mural_with_strips(13, 2)))
+  expect not is_allowed("ann", state => state.murals.put("1", mural_with_strips(54, 8)))
+}
+
+test "a saved mural with deep strips can still be handed over and deleted" {
+  var before = State {}
+  before.murals.put("0", mural_with_strips(17, 8))
+  var handed_over = copy before
+  handed_over.edit_mural("0", mural => mural.hand_over(1, "cy"))
+  var deleted = copy before
+  deleted.remove_mural("0")
+  expect allows(before, handed_over, "ann") and allows(before, deleted, "ann")
 }
 
 test "a member organizes at most 100 murals" {
