@@ -1,9 +1,7 @@
 # Notes
 
 ## Open questions
-Each has the answer that the service gives today.
-
-- **How thin must a strip be?** The organizer chooses, as long as strips from opposite sides leave a panel's middle hidden. That can be very little: with panels of 17 by 17 and strips 8 deep, an artist who has all four neighbors sees 288 of a panel's 289 cells. If a window covers the middle, they see the whole drawing. The alternative is to refuse a plan whose strips show more than some share of a panel's paint, which would also refuse a sliver of a panel beside a door.
+- **Should wrong join codes be slowed down?** Today they aren't, since no limit was asked for. So a stranger can guess as fast as the server answers, and only a code that can't be guessed keeps them out.
 
 ## Rules that must always hold
 1. Two panels that share an edge are never open for drawing at once.
@@ -15,13 +13,14 @@ Each has the answer that the service gives today.
 7. Every paintable cell is in exactly one panel, and the unveiled design is what we drew.
 8. Only the organizer, or a stand-in once they're gone, unveils a mural, hands over a panel or deletes it. An unveiled mural stays unveiled.
 9. While a join code is set, nobody gets an account without it.
-10. A mural that we've already begun goes on as it was planned.
+10. In a newly planned mural whose strips are deeper than 1, more than half of every panel's cells lie in no strip.
+11. A mural that we've already begun goes on as it was planned.
 
 ## Other rules
 - The collective is everyone with an account. An organizer may name any member as an artist, without an invitation.
-- When `JOIN_CODE` is set, joining needs a `code` that matches it exactly. A missing or wrong one gets 403 `wrong_join_code`, whether or not the name is taken. When it's unset, anyone may join, and a `code` is ignored.
+- When `JOIN_CODE` is set, joining needs a `code` that matches it exactly. A missing or wrong one gets 403 `wrong_join_code`, whether or not the name is taken, though a body that can't be read gets 400 first. When it's unset, anyone may join, and a `code` is ignored.
 - A `JOIN_CODE` of fewer than 16 characters, even an empty one, stops the server before it opens its data.
-- The server never puts the join code in a reply, the log or the saved data.
+- The server never puts the join code in a reply, the log or the saved data. It doesn't look for the code in a name or a title that a member chooses.
 - Logging in takes no code. Restarting with a new code ends the old one, and leaves members and their sessions as they were.
 - A line is any color but the background on a finished neighbor's edge, and the cell straight across must have that color too. If two lines of different colors reach the same corner cell, either is accepted there.
 - A later artist's line may end at a finished neighbor's edge.
@@ -39,7 +38,9 @@ Each has the answer that the service gives today.
 - Deleting an account takes the password, from ten minutes after logging in. That member's drawings stay, with null for their name, and their unfinished panels wait to be handed over.
 - Once the organizer's account is gone, any of the crew may do what the organizer could. A mural is deleted with the last account in its crew.
 - A member's name can't have an @.
-- A wall has up to 32 columns and 32 rows of panels, 262,144 cells and 100 openings, which may overlap. A panel's sides are 3 to 64 cells, and a strip is 1 to 8 deep, or 1 if the plan doesn't say.
+- A wall has up to 32 columns and 32 rows of panels, 262,144 cells and 100 openings, which may overlap. A panel's sides are 3 to 64 cells.
+- In a new plan, a strip is 1 deep, as it is if the plan doesn't say, or at most an eighth of the panel's shorter side. Doors and windows don't count. A deeper one gets 400 `strip_too_deep`, unless the plan has another refusal, as one does whose strips are over 8 deep or would meet.
+- A mural that was saved with deeper strips keeps them.
 - A palette has 2 to 63 colors, each with its own letter, digit or dot. A title has up to 200 characters, and a color's name 60.
 - A plan that's sent again with the same `idempotency-key` makes no second mural. Its reply shows the first as it is now, or is 404 if that has been deleted.
 - A member organizes at most 100 murals at a time.

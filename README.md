@@ -40,6 +40,8 @@ curl -s -X POST $mural/unveiling -H "$ann"
 
 A picture has a text for each row, with a palette symbol for each cell, or `#` for a door or a window. The palette's first color is the background. Any other color on a finished neighbor's edge is a line, and the cell straight across must continue it. Panels are numbered from 0 in reading order, and `x` and `y` count cells from 0 at the wall's top left.
 
+A strip may be 1 deep, or at most an eighth of the panel's shorter side, so one that's deeper than 1 leaves more than half of the panel's cells hidden. Doors and windows don't count in this. So a very small panel, or one whose middle is a window, may have most or all of its paint in its strips. A mural that was saved with deeper strips keeps them.
+
 ## Routes
 
 A mural's *crew* is its organizer and its artists. Anyone else gets 404 for it.

@@ -5,6 +5,7 @@ import ./wall { Wall }
 
 // Doors and windows count as cells here, and a panel is taken to have a neighbor on every side.
 pub fn hides_most_of_each_panel(wall: Wall) -> Bool {
+  claim if wall.has_thin_strips() and wall.strip_depth > 1 { result }
   claim if result {
     every slot: Slot {
       2 * cells_in_no_strip(wall, slot) > wall.panel_width * wall.panel_height

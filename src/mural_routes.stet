@@ -1,4 +1,5 @@
 // The routes for planning a mural and following its progress.
+import error
 import json { Json }
 import server/http { Created, Reply, Request, Response, SignedIn }
 import server/members { Members }
@@ -9,7 +10,8 @@ import ./dealing { Status }
 import ./geometry { Rect }
 import ./mural { Mural, Plan, Title }
 import ./palette { Palette }
-import ./state { database }
+import ./refusal { Refusal }
+import ./state { database, max_murals_each }
 import ./wall { Wall }
 
 pub fn add_routes(edit router: http.Router<Text>) {
@@ -69,8 +71,18 @@ fn create(caller: SignedIn<Text>, request: Request, new: NewMural) -> Created<Mu
     })
 
     plan = Plan { title: new.title, organizer: tx.user_id, wall: new.wall, palette: new.palette }
+    mural = Mural(plan, artists)
+    if state.murals.count_by(it => it.organizer, tx.user_id) >= max_murals_each {
+      fail error.conflict("You organize too many murals.")
+    }
+
+    // This comes last, since any other refusal takes precedence.
+    if not new.wall.has_thin_strips() {
+      fail error.with_field(Refusal.strip_too_deep.error(), "wall.strip_depth")
+    }
+
     id = tx.new_id()
-    state.murals.insert(id, Mural(plan, artists))
+    state.murals.insert(id, mural)
     Created(Planned { id }).respond()
   })
 

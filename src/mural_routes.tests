@@ -109,3 +109,77 @@ test "a plan is refused if its strips would show nearly all of a panel" with sce
     expect ann.get("/murals").int_at("murals.size") == 0
   })
 }
+
+test "a strip may be 1 deep, or an eighth of a panel's shorter side" with scenarios {
+  with_server(() => {
+    (ann, _) = (sign_up("ann"), sign_up("bo"))
+    for (width, height, depth) in [
+      (15, 64, 2),
+      (64, 15, 2),
+      (23, 23, 3),
+      (64, 63, 8),
+      (17, 17, 8),
+    ] {
+      reply = ann.post("/murals", plan_with_strips(width, height, depth))
+      expect reply.status() == 400 and reply.text_at("error") == "strip_too_deep"
+      expect reply.text_at("field") == "wall.strip_depth"
+    }
+
+    expect ann.get("/murals").int_at("murals.size") == 0
+    for (width, height, depth) in [(3, 3, 1), (16, 16, 2), (40, 24, 3), (64, 64, 8)] {
+      reply = ann.post("/murals", plan_with_strips(width, height, depth))
+      expect reply.status() == 201 and reply.int_at("wall.strip_depth") == depth
+    }
+  })
+}
+
+test "doors and windows don't count in how deep a strip may be" with scenarios {
+  with_server(() => {
+    (ann, _) = (sign_up("ann"), sign_up("bo"))
+    window = Rect { x: 2, y: 2, width: 12, height: 12 }
+    wall = Wall {
+      columns: 2,
+      rows: 1,
+      panel_width: 16,
+      panel_height: 16,
+      strip_depth: 2,
+      openings: [window],
+    }
+
+    plan = Plan { ..samples.plan(2, 1), wall }
+    expect ann.post("/murals", plan_json(plan, ["ann", "bo"])).status() == 201
+  })
+}
+
+test "a plan with deep strips and another fault is refused for the other" with scenarios {
+  with_server(() => {
+    (ann, _, _) = (sign_up("ann"), sign_up("bo"), sign_up("cy"))
+    all_strips = plan_with_strips(3, 3, 1).replace(`"strip_depth":1`, `"strip_depth":2`)
+    reply = ann.post("/murals", all_strips)
+    expect reply.status() == 400 and reply.text_at("error") == "bad_request"
+    expect reply.text_at("field") == "wall"
+
+    deep = plan_with_strips(17, 17, 8)
+    expect ann.post("/murals", deep.replace(`"bo"`, `"nobody"`)).text_at("field") == "artists[1]"
+    for (plan, refusal) in [
+      (deep.replace(`,"bo"`, ""), "too_few_artists"),
+      (deep.replace(`"bo"`, `"ann"`), "repeated_artist"),
+      (deep.replace(`"bo"`, `"bo","cy"`), "too_many_artists"),
+      (plan_with_strips(17, 17, 8, columns: 1), "no_neighbors"),
+    ] {
+      expect ann.post("/murals", plan).text_at("error") == refusal
+    }
+  })
+}
+
+test "a member's 101st mural is refused as one too many, however deep its strips" with scenarios {
+  with_server(() => {
+    (ann, _) = (sign_up("ann"), sign_up("bo"))
+    for _ in 0..100 { _ = plan_mural(ann, samples.plan(2, 1), ["ann", "bo"]) }
+    for depth in [1, 8] {
+      reply = ann.post("/murals", plan_with_strips(17, 17, depth))
+      expect reply.status() == 409
+      expect reply.body == `{"error":"conflict","message":"You organize too many murals."}`
+    }
+  })
+}

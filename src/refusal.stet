@@ -6,6 +6,7 @@ pub table Refusal    | status: u16 | message: Literal {
   repeated_artist    | 400         | "An artist is named twice."
   no_neighbors       | 400         | "The wall needs two paintable panels that share an edge."
   too_many_artists   | 400         | "There are more artists than panels to draw."
+  strip_too_deep     | 400         | "A strip may be 1 deep, or up to an eighth of a panel's shorter side."
   not_organizer      | 403         | "Only the mural's organizer may do that."
   wrong_size         | 400         | "The drawing isn't the size of its panel."
   not_in_palette     | 400         | "This cell needs a symbol from the palette."

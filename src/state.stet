@@ -22,6 +22,7 @@ pub type State {
 
 pub State is store.Tables
 
+pub const max_murals_each = 100
 pub const database = saved_state.Database<State>.new()
 
 // The claims about strips, lines and the design are for murals like these. A new server starts
@@ -145,8 +146,7 @@ pub State is saved_state.Stored {
 
     tx.guard_rule(
       "a member organizes at most 100 murals",
-      murals.count_by(it => it.organizer, tx.user_id) <= 100,
-      message: "You organize too many murals.",
+      murals.count_by(it => it.organizer, tx.user_id) <= max_murals_each,
     )
 
     // A test skips this, since it breaks the rules on purpose. No route may (see package.stet).

@@ -24,6 +24,11 @@ pub data Wall is Json {
       opening.right() <= columns * panel_width and opening.bottom() <= rows * panel_height
     }), "has an opening that goes past its edge"
 
+// Only a new plan has to meet this. It isn't in the `where`, since a saved wall may not.
+pub fn Wall.has_thin_strips(self) -> Bool {
+  @strip_depth == 1 or 8 * @strip_depth <= min(@panel_width, @panel_height)
+}
+
 pub fn Wall.area(self) -> Rect {
   Rect { x: 0, y: 0, width: @columns * @panel_width, height: @rows * @panel_height }
 }
