@@ -68,18 +68,5 @@ proof fn the_middle_of_a_row_is_in_no_strip(wall: Wall, slot: Slot, y: Int) {
   claim cells_of_row_in_no_strip(wall, slot, y) >= wall.panel_width - 2 * depth
 
   (left, right) = (area.x + depth, area.right() - depth)
-  prove every x in left..right { is_in_no_strip(wall, slot, x, y) }
   prove range_list(left, right).count(x => is_in_no_strip(wall, slot, x, y)) == right - left
-  count_join(
-    range_list(left, right),
-    range_list(right, area.right()),
-    x => is_in_no_strip(wall, slot, x, y),
-  )
-  count_join(
-    range_list(area.x, left),
-    range_list(left, area.right()),
-    x => is_in_no_strip(wall, slot, x, y),
-  )
-  range_list_join(area.x, left, area.right())
-  range_list_join(left, right, area.right())
 }
