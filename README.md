@@ -9,7 +9,7 @@ An HTTP service where painters design a wall together without seeing the whole. 
 
 It listens on `HOST` and `PORT` (127.0.0.1:8080), and keeps its data in the folder `DATA` (data/). When it's deployed, set `HOSTS` to the names that it answers to.
 
-**When you deploy it, set `JOIN_CODE`** to a code of at least 16 characters that can't be guessed, and pass it around the collective. Without one, anyone who can reach the service may join, and a few dozen accounts can fill its memory. Those who know the code are trusted not to make accounts in bulk. To end a code, restart with a new one, which leaves members and their sessions as they were.
+**When you deploy it, set `JOIN_CODE`** to a code of at least 16 characters that can't be guessed, and pass it around the collective. Without one, anyone who can reach the service may join, and fill its memory with many accounts. Those who know the code are trusted not to make accounts in bulk. To end a code, restart with a new one, which leaves members and their sessions as they were.
 
 ## A first mural
 
@@ -73,10 +73,14 @@ The proofs trust the library's sign-in and store. They're about calls that retur
 - Until every panel is finished, one is open, and the mural isn't unveiled. Once it's unveiled, it stays so.
 - Every paintable cell is in exactly one panel. A panel has a drawing exactly when it's finished, with a palette color in each paintable cell and none on a door or a window. The proofs below rely on these two, and they aren't checked again when the data is loaded.
 - A plan, the places of its panels and a finished panel never change. A drawing is saved once, by its panel's artist, and is only deleted with its mural.
+- In a new mural whose strips are deeper than 1, more than half of each panel's cells, counting doors and windows, lie in no strip (src/hiding.stet). That the limit is exactly an eighth, and that other refusals come first, is only tested.
 - Only the organizer unveils a mural, hands over its panels or deletes it. Once their account is gone, only its artists do, or it's deleted when the whole crew is gone. That they aren't turned away is only tested.
 - Clearing up after a deleted account removes fewer than ten murals in one change, since other writers wait for it. That they all go in the end is only tested.
 
-**Proved of drawing and unveiling:**
+**Proved of joining** (src/admission.stet and src/accounts.stet):
+- While the server has a join code, `POST /join` only makes an account for a request with exactly that code. The compiler keeps other code from calling the library's ways to make one, or from reading the code's text. Reading `JOIN_CODE` and the request's `code`, letting in those who have it, and keeping it out of replies, the log and the saved data are only tested.
+
+**Proved of drawing and unveiling,** whatever a mural's strip depth:
 - The reply or refusal for viewing a panel, sending a drawing or asking for the unveiling doesn't depend on any cell that the caller may not see (src/privacy.stet). Before the unveiling, they may see their own drawings, and the cells within a strip's depth straight across an edge of a panel that has been dealt to them. Those handlers only ask for their own caller, and the compiler keeps the others from calling for a drawing. That no write copies a drawing's colors to somewhere else is only tested. Nothing checks how long a reply takes.
 - An artist is shown the whole strip of every finished neighbor, in its true colors. The `side` that a strip is labeled with is only tested.
 - The rows of a drawing can be read exactly when they're the panel's size, with a palette symbol in each paintable cell and `#` in the rest. It then passes the line check exactly when it continues the lines in its neighbors' saved drawings. So a line that's drawn to the edge of an unfinished neighbor only ends there at a door, a window or a corner that another line takes. A line that's drawn to the edge of a finished neighbor isn't checked, and may end there.
@@ -94,4 +98,5 @@ The claims and the code share their idea of which cells a rectangle or a picture
 - Who may read a mural's plan and progress, and that no route mixes two crews' murals.
 - That no route at all tells what's beyond a strip, by playing a scene in two worlds. The scenes have strips 1 and 2 deep, a corner, hand-overs, a stand-in and a finished wall.
 - That a repeated plan makes one mural, and that the responses stored for idempotency keys are small and keep nothing of a mural but its id.
+- That data saved before the limit on strips still opens, and its mural can be finished (test/old_mural.stet).
 - Requests that race, and surviving crashes and disk faults. test/run.stet paints the largest wall on the built server.
