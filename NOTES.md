@@ -1,7 +1,7 @@
 # Notes
 
 ## Open questions
-- **Should wrong join codes be slowed down?** Today they aren't, since no limit was asked for. So a stranger can guess as fast as the server answers, and only a code that can't be guessed keeps them out.
+None.
 
 ## Rules that must always hold
 1. Two panels that share an edge are never open for drawing at once.
@@ -11,14 +11,18 @@
 5. We are never stuck: while a panel is unfinished, one is open, and some drawing of it will be accepted.
 6. Nobody paints over a door or a window, or changes a panel that I have finished.
 7. Every paintable cell is in exactly one panel, and the unveiled design is what we drew.
-8. Only the organizer, or a stand-in once they're gone, unveils a mural, hands over a panel or deletes it. An unveiled mural stays unveiled.
+8. Only the organizer, or a stand-in once they're gone, unveils a mural, hands over a panel, sets its supplies or deletes it. An unveiled mural stays unveiled.
 9. While a join code is set, nobody gets an account without it.
 10. In a newly planned mural whose strips are deeper than 1, more than half of every panel's cells lie in no strip.
 11. A mural that we've already begun goes on as it was planned.
+12. Nobody runs short: each pot covers its artist's work, and each color's stock and cans add up to exactly its pots and what's left.
+13. No cheaper mix of the listed cans would have been enough.
+14. Before the unveiling, nothing about supplies or the order tells anyone anything about a drawing.
 
 ## Other rules
 - The collective is everyone with an account. An organizer may name any member as an artist, without an invitation.
 - When `JOIN_CODE` is set, joining needs a `code` that matches it exactly. A missing or wrong one gets 403 `wrong_join_code`, whether or not the name is taken, though a body that can't be read gets 400 first. When it's unset, anyone may join, and a `code` is ignored.
+- Wrong join codes aren't slowed down, so only a code that can't be guessed keeps strangers out.
 - A `JOIN_CODE` of fewer than 16 characters, even an empty one, stops the server before it opens its data.
 - The server never puts the join code in a reply, the log or the saved data. It doesn't look for the code in a name or a title that a member chooses.
 - Logging in takes no code. Restarting with a new code ends the old one, and leaves members and their sessions as they were.
@@ -26,7 +30,7 @@
 - A later artist's line may end at a finished neighbor's edge.
 - No artist has two neighboring panels, so a mural needs at least two artists.
 - A shape is cells of one color, other than the background, that touch by a side or a corner.
-- Paint is counted in cells, including the background's.
+- The unveiling counts paint in cells, including the background's.
 - The organizer unveils the wall once every panel is finished, and until then sees no more of the drawings than any artist.
 - An organizer may hand a panel to themselves, view its strips and hand it back, unless they have one of its neighbors.
 - Every panel gets its artist when the mural is planned, and each artist gets at least one. The organizer needn't be an artist.
@@ -44,3 +48,12 @@
 - A palette has 2 to 63 colors, each with its own letter, digit or dot. A title has up to 200 characters, and a color's name 60.
 - A plan that's sent again with the same `idempotency-key` makes no second mural. Its reply shows the first as it is now, or is 404 if that has been deleted.
 - A member organizes at most 100 murals at a time.
+- Supplies may be sent before or after the unveiling, and replace any earlier ones whole. They're deleted with their mural.
+- In supplies, all numbers are whole. `cell_mm` is 1 to 1,000, `coats` 0 to 5, `coverage` 2 to 20, `spare_percent` 0 to 50, `base_coats` 0 to 2 and `stock_ml` 0 to 1,000,000. `cans` has 1 to 5 different sizes, of 50 to 20,000 ml, at 1 to 10,000,000 cents. `colors` names a palette symbol once at most.
+- Supplies by which the paintable cells would measure over 1,000 square meters get 400 `wall_too_large` at `cell_mm`, unless they have another bad value. An outsider's 404 and an artist's 403 come before any 400.
+- Supplies are read back as they were sent, with the defaults filled in. A color's `coats`, `coverage` or `cans` that's null counts as left out.
+- The order follows the latest supplies. It's 409 `not_unveiled` before the unveiling, and then 409 `no_supplies` without any, as reading missing supplies always is.
+- Each artist paints the panels that they finished, base coats included, from their own pot of each color. A pot is worked out exactly for all their panels, and rounded up once, to a whole milliliter.
+- Stock is used first, and the rest is the cheapest mix of that color's cans that holds enough. Ties go to the least paint, then the fewest cans, then the most of the largest size, of the next largest, and so on.
+- An order lists every artist, even one with no pots. Each deleted account keeps its own entry, with a null name.
+- Any order comes back in two seconds, and doesn't hold up other people's drawings.
