@@ -5,6 +5,7 @@ import ./geometry { Rect }
 import ./mural { Mural }
 import ./refusal { Refusal }
 import ./state { State }
+import ./supplies { Supplies }
 
 // A mural, as it's been looked up by one of its crew.
 pub check Visit { pub mural_id: Text, pub mural: Mural, pub member_id: Text }
@@ -32,6 +33,10 @@ pub fn Visit.permit_organizing(self, people: Members) {
   if @member_id != organizer and people.get(organizer) is not none {
     fail Refusal.not_organizer.error()
   }
+}
+
+pub fn Visit.supplies(self, state: State) -> Supplies {
+  state.supplies.get(@mural_id) else fail Refusal.no_supplies.error()
 }
 
 // A panel that has been dealt to the caller.

@@ -16,6 +16,7 @@ import ./panel_routes
 import ./privacy  // Nothing calls this or `progress`. They're imported so that they're proved.
 import ./progress
 import ./state { State, database }
+import ./supplies_routes
 import ./unveiling_routes
 
 // Only this handler makes an account, and it claims to do so for those who have the join code.
@@ -39,6 +40,7 @@ fn add_routes(edit router: http.Router<Text>) {
   mural_routes.add_routes(edit router)
   panel_routes.add_routes(edit router)
   unveiling_routes.add_routes(edit router)
+  supplies_routes.add_routes(edit router)
   router.health("/healthz", () => true)
 }
 

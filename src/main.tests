@@ -7,7 +7,10 @@ import server/two_worlds
 import ./mural { Plan }
 import ./palette { Paint }
 import ./samples
-import ./scenes { draw, hand_over, log_in, plan_mural, sign_up, statuses, with_key, with_server }
+import ./scenes {
+  draw, hand_over, log_in, plan_mural, sign_up, statuses, supply, with_key, with_server,
+}
+import ./supplies { ColorSupplies }
 import ./wall { Wall }
 
 fn set_up_crew(name: Str) -> Customer {
@@ -18,17 +21,25 @@ fn set_up_crew(name: Str) -> Customer {
   expect draw(organizer, mural, 0, "... rrr ...").status() == 204
   expect artist.get("{mural}/panels/1").status() == 200
   expect hand_over(organizer, mural, 1, artist.name).status() == 204
+  expect supply(organizer, mural, samples.supplies()).status() == 204
 
   unveiled = plan_mural(organizer, plan, [organizer.name, artist.name])
   expect draw(organizer, unveiled, 0, "... rrr ...").status() == 204
   expect draw(artist, unveiled, 1, "... rrr ...").status() == 204
   expect organizer.post("{unveiled}/unveiling", "").status() == 200
+  var supplies = samples.supplies()
+  supplies.colors = [
+    ColorSupplies { symbol: "r", cans: supplies.cans },
+    ColorSupplies { symbol: "b" },
+  ]
+  expect supply(organizer, unveiled, supplies).status() == 204
   Customer {
     people: [organizer, artist],
     refused: [
       (artist, "DELETE /murals/:id"),
       (artist, "POST /murals/:id/unveiling"),
       (artist, "PUT /murals/:id/panels/:number/artist"),
+      (artist, "PUT /murals/:id/supplies"),
     ],
     leavers: [(spare, spare.new_request("POST", "/logout", ""))],
   }
@@ -86,10 +97,11 @@ test "whatever was sent with a key, nothing of a deleted mural is kept" (seed: u
     }
 
     expect with_key(ann, "unveil").post("{mural}/unveiling", "").status() == 200
+    expect supply(with_key(ann, "supply"), mural, samples.supplies()).status() == 204
     expect with_key(ann, "delete").delete(mural).status() == 204
     for row in stored_rows() {
       expect row.value.size < 500
-      expect not row.value.contains(plan.title)
+      expect not row.value.contains(plan.title) and not row.value.contains("cell_mm")
       expect not plan.palette.any(paint => row.value.contains(paint.hex))
     }
   })

@@ -18,6 +18,10 @@ pub table Refusal    | status: u16 | message: Literal {
   not_finished       | 409         | "Some panels aren't finished."
   not_unveiled       | 409         | "The mural hasn't been unveiled."
   has_neighbor       | 409         | "That artist has a panel next to this one."
+  unknown_color      | 400         | "That symbol isn't in the palette."
+  repeated_color     | 400         | "A color is named twice."
+  wall_too_large     | 400         | "The paintable cells would measure over 1,000 square meters."
+  no_supplies        | 409         | "The mural has no supplies yet."
   name_is_address    | 400         | "Choose a name without an @."
   wrong_join_code    | 403         | "Joining needs the collective's code."
 }

@@ -1,9 +1,11 @@
 // Small murals for the other tests.
 import random { Rng }
+import ./cans { Can }
 import ./geometry { Rect }
 import ./mural { Mural, Plan }
 import ./palette { Paint, Palette }
 import ./picture { Picture }
+import ./supplies { Supplies }
 import ./wall { Wall }
 
 pub fn colors() -> Palette {
@@ -18,6 +20,22 @@ pub fn colors() -> Palette {
 pub fn plan(columns: Int, rows: Int, openings: List<Rect> = []) -> Plan {
   wall = Wall { columns, rows, panel_width: 3, panel_height: 3, openings }
   Plan { title: "River", organizer: "ann", wall, palette: colors() }
+}
+
+// README.md's first mural, with a third color that nobody uses.
+pub fn river() -> Plan {
+  door = Rect { x: 8, y: 1, width: 1, height: 2 }
+  wall = Wall { columns: 2, rows: 1, panel_width: 5, panel_height: 3, openings: [door] }
+  Plan { ..plan(2, 1), wall, palette: [colors()[0], colors()[2], colors()[1]] }
+}
+
+pub fn supplies() -> Supplies {
+  cans: List<Can> = [
+    Can { ml: 250, price: 600 },
+    Can { ml: 750, price: 1400 },
+    Can { ml: 2500, price: 3500 },
+  ]
+  Supplies { cell_mm: 500, coats: 2, coverage: 8, spare_percent: 10, cans }
 }
 
 // A picture in the symbols of `colors`, with its top left cell at `left` and `top`.

@@ -3,6 +3,7 @@ import json
 import server/scenarios { Reply, TestClient, anonymous, as_user, stored_rows }
 import ./main
 import ./mural { Plan }
+import ./supplies { Supplies }
 
 pub fn with_server(scene: fn()) { scenarios.run(main.main, scene) }
 
@@ -46,6 +47,10 @@ pub fn statuses(member: TestClient, mural: Str) -> Text {
 
 pub fn hand_over(organizer: TestClient, mural: Str, number: Int, name: Str) -> Reply {
   organizer.put("{mural}/panels/{number}/artist", json.object().put("name", name).finish())
+}
+
+pub fn supply(organizer: TestClient, mural: Str, supplies: Supplies) -> Reply {
+  organizer.put("{mural}/supplies", json.encode(supplies))
 }
 
 // The size of every table as text, including the library's own.

@@ -5,6 +5,7 @@ import server/store
 import ./drawings { Drawings }
 import ./hiding
 import ./mural { Mural }
+import ./supplies { Supplies }
 
 pub data MuralIndexes { organizer: store.Index<Text>, crew: store.Index<Text> }
 
@@ -18,6 +19,7 @@ pub MuralIndexes is store.Indexes<Text, Mural> {
 pub type State {
   pub murals: store.Table<Text, Mural, store.InMemory, MuralIndexes> = store.Table(),
   pub drawings: Drawings = Drawings(),
+  pub supplies: store.Table<Text, Supplies> = store.Table(),  // by their mural's id
 }
 
 pub State is store.Tables
@@ -45,6 +47,7 @@ pub fn State.edit_mural<E>(edit self, id: Str, change: fn(edit Mural) fails E) {
 pub fn State.remove_mural(edit self, id: Str) {
   @murals.remove(id)
   @drawings.remove_mural(id)
+  @supplies.remove(id)
 }
 
 const murals_per_batch = 4
@@ -52,8 +55,8 @@ const murals_per_batch = 4
 // A mural is shared work, so it's kept until the last of its crew has deleted their account. This
 // deletes one batch of those, and returns whether there may be more.
 pub fn State.remove_member(edit self, edit tx: Tx, member_id: Str) -> Bool {
-  // Other writers wait for a change, so it keeps to 10,000 rows. A mural has up to 1,025.
-  claim State.remove_mural.calls.size * 1_025 <= 10_000
+  // Other writers wait for a change, so it keeps to 10,000 rows. A mural has up to 1,026.
+  claim State.remove_mural.calls.size * 1_026 <= 10_000
 
   var abandoned = List<Text>()
   for row in @murals.all_with_key(it => it.crew, member_id) {
@@ -74,7 +77,8 @@ pub State is saved_state.Stored {
   keeps_members = true
 
   fn rules(before: State, after: State, edit tx: Tx) {
-    State { murals, drawings } = after  // A new table won't compile until it's listed here.
+    // A new table won't compile until it's listed here.
+    State { murals, drawings, supplies } = after
 
     work_is_kept = murals.all_changes(before.murals, (_, was, now) => match (was, now) {
       (some(old_mural), some(new_mural)) => keeps_finished_work(old_mural, new_mural)
@@ -124,6 +128,24 @@ pub State is saved_state.Stored {
     })
 
     tx.guard_rule("there's one drawing for each finished panel", counts_match)
+
+    supplies_are_organized = supplies.all_changes(before.supplies, (id, _, now) => {
+      match murals.get(id) {
+        some(mural) => now is not none and may_organize(mural, tx.user_id, tx.members)
+        none => now is none
+      }
+    })
+
+    kept_supplies_are_organized = tx.keeps_rule(
+      "only its organizer or a stand-in sets a mural's supplies, which last as long as it does",
+      supplies_are_organized,
+    )
+    proved require kept_supplies_are_organized
+
+    no_supplies_left =
+      murals.all_changes(before.murals, (id, _, now) => now is not none or not supplies.has(id))
+    kept_no_supplies_left = tx.keeps_rule("supplies are deleted with their mural", no_supplies_left)
+    proved require kept_no_supplies_left
 
     true_organizer =
       murals.all_new_values(before.murals, mural => mural.plan.organizer, id => id == tx.user_id)

@@ -67,6 +67,20 @@ test "drawings are removed with their mural, and only then" {
   expect not is_allowed("ann", state => state.drawings.remove_mural("0"))
 }
 
+test "supplies need a mural, and are removed with it and only then" {
+  expect not is_allowed("ann", state => state.supplies.put("1", samples.supplies()))
+
+  var before = State {}
+  add_mural(edit before, "ann", 0)
+  before.supplies.put("0", samples.supplies())
+  var both_gone = copy before, mural_gone = copy before, supplies_gone = copy before
+  both_gone.remove_mural("0")
+  mural_gone.murals.remove("0")
+  supplies_gone.supplies.remove("0")
+  expect allows(before, both_gone, "ann")
+  expect not allows(before, mural_gone, "ann") and not allows(before, supplies_gone, "ann")
+}
+
 test "a mural's organizer is the member who planned it" {
   expect is_allowed("bo", state => add_mural(edit state, "bo", 1))
   expect not is_allowed("bo", state => add_mural(edit state, "ann", 1))
@@ -100,7 +114,7 @@ test "a member organizes at most 100 murals" {
 }
 
 type Caller = organizer | artist | stranger
-type Deed = unveil | hand_over | delete
+type Deed = unveil | hand_over | set_supplies | delete
 
 // Bo and Cy share a wall for Ann. Returns whether the rules let the caller do this to it.
 fn is_organizing_allowed(caller: Caller, deed: Deed, has_ann_left: Bool) -> Bool {
@@ -117,6 +131,7 @@ fn is_organizing_allowed(caller: Caller, deed: Deed, has_ann_left: Bool) -> Bool
   match deed {
     :unveil => after.edit_mural("0", edited => edited.unveil())
     :hand_over => after.edit_mural("0", edited => edited.hand_over(1, "dee"))
+    :set_supplies => after.supplies.put("0", samples.supplies())
     :delete => after.remove_mural("0")
   }
 
@@ -134,7 +149,7 @@ fn add_member(edit tx: Tx, name: Str) -> Text {
   members.add_account(edit tx, name, members.no_password(), database).id
 }
 
-test "only its organizer unveils a mural, hands over a panel or deletes it" {
+test "only its organizer unveils a mural, hands over a panel, sets its supplies or deletes it" {
   (caller, deed) = (each(Caller.all), each(Deed.all))
   expect is_organizing_allowed(caller, deed, has_ann_left: false) == (caller is :organizer)
 }
