@@ -131,9 +131,13 @@ pub fn Mural.crew(self) -> Set<Text> {
 }
 
 pub fn Mural.open_panels_of(self, artist: Str) -> List<Int> {
+  @panels_of(artist).filter(number => @panels[number].status is :open)
+}
+
+pub fn Mural.panels_of(self, artist: Str) -> List<Int> {
   var numbers = List<Int>()
   for number, panel in @panels {
-    if panel.artist == artist and panel.status is :open { numbers.push(number) }
+    if panel.artist == artist { numbers.push(number) }
   }
 
   numbers

@@ -33,6 +33,19 @@ pub data Supplies is Json {
   colors: List<ColorSupplies> = [],
 }
 
+// All that applies to one color.
+pub data Terms { coats: Coats, coverage: Coverage, cans: Cans, stock_ml: Stock }
+
+pub fn Supplies.terms_for(self, symbol: Str) -> Terms {
+  own = @colors.first_where(color => color.symbol == symbol)
+  Terms {
+    coats: own?.coats else @coats,
+    coverage: own?.coverage else @coverage,
+    cans: own?.cans else @cans,
+    stock_ml: own?.stock_ml else 0,
+  }
+}
+
 // Refuses supplies that don't suit the plan's palette or its wall.
 pub fn Supplies.check_against(self, plan: Plan) {
   for at, color in @colors {
