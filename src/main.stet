@@ -12,6 +12,7 @@ import ./accounts
 import ./admission { Admission }
 import ./drawings { Drawings }
 import ./mural_routes
+import ./order_routes
 import ./panel_routes
 import ./privacy  // Nothing calls this or `progress`. They're imported so that they're proved.
 import ./progress
@@ -25,12 +26,13 @@ claim never uses members.sign_up_and_log_in except [accounts.join]
 // A drawing only reaches a reply through the functions that privacy.stet covers.
 claim never uses Drawings.easel except [panel_routes.easel_reply]
 claim never uses Drawings.add except [panel_routes.finish_panel]
-claim never uses Drawings.design except [unveiling_routes.unveiling]
+claim never uses Drawings.design except [unveiling_routes.unveiling, order_routes.paint_order]
 
 // And only these handlers call those, each with a claim that it does so for its own caller.
 claim never uses panel_routes.easel_reply except [panel_routes.show]
 claim never uses panel_routes.finish_panel except [panel_routes.finish]
 claim never uses unveiling_routes.unveiling except [unveiling_routes.show]
+claim never uses order_routes.paint_order except [order_routes.show]
 
 // Deleting many murals in one change would hold up every writer. These two only delete a few.
 claim never uses State.remove_mural except [mural_routes.delete, State.remove_member]
@@ -41,6 +43,7 @@ fn add_routes(edit router: http.Router<Text>) {
   panel_routes.add_routes(edit router)
   unveiling_routes.add_routes(edit router)
   supplies_routes.add_routes(edit router)
+  order_routes.add_routes(edit router)
   router.health("/healthz", () => true)
 }
 

@@ -71,6 +71,7 @@ test "neither a neighbor nor the organizer can tell what's beyond the strip" wit
       () => draw(ann, mural, 0, "... rrr ..."),
       () => draw(ann, mural, 0, "bb. bbr bb."),
     )
+    expect supply(organizer, mural, samples.supplies()).status() == 204
     expect draw(bo, mural, 1, "... ... ...").status() == 422
     expect hand_over(organizer, mural, 0, "olga").status() == 409
     expect hand_over(bo, mural, 0, "bo").status() == 403

@@ -1,10 +1,11 @@
 // Proves that no reply or refusal depends on a cell that its caller may not see. Nothing calls this
-// code. It covers the three functions that read a drawing, and main.stet rules out any other.
+// code. It covers the four functions that read a drawing, and main.stet rules out any other.
 import error
 import server/members { Members }
 import ./access
 import ./drawings
 import ./mural { Mural }
+import ./order_routes
 import ./panel_routes
 import ./state { State }
 import ./unveiling_routes
@@ -107,5 +108,28 @@ pub fn the_unveiling_shows_nothing_hidden(
 
   in_first = outcome(() => unveiling_routes.unveiling(first, people, viewer, id))
   in_second = outcome(() => unveiling_routes.unveiling(second, people, viewer, id))
+  proof_only(identical(in_first, in_second))
+}
+
+// GET /murals/:id/order
+pub fn the_order_shows_nothing_hidden(
+  first: State,
+  second: State,
+  people: Members,
+  viewer: Str,
+  id: Str,
+) -> ProofOnly<Bool> fails nothing {
+  proved require look_alike(first, second, viewer) and identical(first.supplies, second.supplies)
+  claim result
+
+  proof if access.visit(first, viewer, id) returns visit {
+    prove access.visit(second, viewer, id) returns same and identical(same, visit)
+    if first.drawings.design(visit) returns a and second.drawings.design(visit) returns b {
+      drawings.same_cells_make_the_same_design(first.drawings, second.drawings, visit, a, b)
+    }
+  }
+
+  in_first = outcome(() => order_routes.paint_order(first, people, viewer, id))
+  in_second = outcome(() => order_routes.paint_order(second, people, viewer, id))
   proof_only(identical(in_first, in_second))
 }

@@ -4,7 +4,7 @@ import server/scenarios { TestClient, anonymous, wait }
 import server/two_worlds
 import ./mural { Plan }
 import ./samples
-import ./scenes { draw, hand_over, log_in, plan_mural, sign_up, statuses, with_server }
+import ./scenes { draw, hand_over, log_in, plan_mural, sign_up, statuses, supply, with_server }
 import ./wall { Wall }
 
 with scenarios
@@ -139,6 +139,7 @@ test "a finished wall stays hidden until it's unveiled" {
       Crew { mural, olga, bo, cy, dee, .. } = crew
       crew.draw_first(edit worlds, [olga, bo, cy, dee], blue_within)
       expect draw(bo, mural, 1, red).status() == 204 and draw(cy, mural, 2, red).status() == 204
+      expect supply(olga, mural, samples.supplies()).status() == 204
       expect statuses(olga, mural) == "finished finished finished finished"
       expect hand_over(olga, mural, 0, "olga").text_at("error") == "already_finished"
       crew.pry([bo, cy, dee])
