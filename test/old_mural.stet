@@ -1,6 +1,6 @@
 // Finishes a mural whose strips are deeper than a new plan's may be. The server saved old_data/
 // before it had that limit. Ann and Bo share two panels of 5 by 5, with strips 2 deep, and Ann has
-// drawn the first.
+// drawn the first. It knew nothing of supplies either, so this goes on to the paint order.
 import exec
 import io
 import json { Json }
@@ -15,6 +15,7 @@ data Easel is Json { rows: List<Text>, strips: List<Strip> }
 data Summary { id: Text }
 data Murals is Json { murals: List<Summary> }
 data Unveiling is Json { rows: List<Text>, paintable_cells: Int }
+data Order is Json { total_price: Int }
 
 fn main() {
   io.make_folders("data")
@@ -35,6 +36,15 @@ fn main() {
   wall = ann.post("/murals/{id}/unveiling", :empty).parse_json<Unveiling>()
   rows: List<Text> = ["bbb.......", "bbbb......", "bbbrrr....", "bbb.......", "bbb......."]
   if wall != Unveiling { rows, paintable_cells: 50 } { panic("the wall isn't what they drew") }
+
+  order: Url = "/murals/{id}/order"
+  refused = bo.send(order, web.Request {})
+  if program.refusal(refused) != "409 no_supplies" { panic("there's an order without supplies") }
+
+  // Each cell takes one can.
+  supplies = `{"cell_mm": 1000, "coats": 1, "coverage": 10, "cans": [{"ml": 100, "price": 3}]}`
+  _ = ann.request("/murals/{id}/supplies", web.Request { method: "PUT", body: :json(supplies) })
+  if bo.get_json<Order>(order).total_price != 150 { panic("the order is wrong") }
 
   _ = exec.stop(server, :term, 10s)
 }

@@ -26,3 +26,11 @@ fn enter(path: Url, name: Str) -> web.Client {
   client.auth = web.bearer_from_secret(client.post_json<Session>(path, login).token, url)
   client
 }
+
+data Refusal is Json { error: Text }
+
+// The reply's status and its error code, as in "409 not_unveiled".
+pub fn refusal(sent: web.SendResult) -> Text {
+  :response(reply) = sent else panic("the server didn't reply")
+  "{reply.status} {reply.parse_json<Refusal>().error}"
+}
