@@ -16,6 +16,10 @@ pub fn Rect.bottom(self) -> Int { @y + @height }
 
 pub fn Rect.has(self, x: Int, y: Int) -> Bool { @x <= x < @right() and @y <= y < @bottom() }
 
+pub fn Rect.encloses(self, inner: Rect) -> Bool {
+  @has(inner.x, inner.y) and @has(inner.right() - 1, inner.bottom() - 1)
+}
+
 // Searches in reading order, and returns the cell's x and y.
 pub fn Rect.first_cell_where(self, is_wanted: pure fn(Int, Int) -> Bool) -> (Int, Int)? {
   claim if result is some((x, y)) { @has(x, y) and is_wanted(x, y) }

@@ -30,6 +30,8 @@ pub ArtistOrder is Json { writes_null = true }
 pub data Order is Json { colors: List<ColorOrder>, total_price: Int, artists: List<ArtistOrder> }
 
 pub fn work_out(design: Picture, mural: Mural, supplies: Supplies, people: Members) -> Order {
+  proved require design.fits(mural.plan.wall)
+
   palette = mural.plan.palette
   counts = paint.count(design, mural.plan)
   shares = pots.share_out(design, mural, supplies)

@@ -1,9 +1,13 @@
 // How much of each color a design needs.
+import ./geometry { Rect }
 import ./mural { Plan }
 import ./picture { Picture }
 
 pub spec fn cells_of_color(design: Picture, color: Int) -> Int {
-  area = design.area
+  cells_of_color_in(design, design.area, color)
+}
+
+pub spec fn cells_of_color_in(design: Picture, area: Rect, color: Int) -> Int {
   range_list(area.y, area.bottom()).sum(y => {
     range_list(area.x, area.right()).count(x => design.at(x, y) is some(used) and used == color)
   })
@@ -16,7 +20,17 @@ pub fn count(design: Picture, plan: Plan) -> List<Int> {
   claim every color, cells in result { cells == cells_of_color(design, color) }
   claim result.sum() == plan.wall.uncovered_cells(design.area)
 
-  area = design.area
+  count_in(design, design.area, plan)
+}
+
+// The same for a part of the design, such as one panel.
+pub fn count_in(design: Picture, area: Rect, plan: Plan) -> List<Int> {
+  proved require design.fits(plan.wall)
+  require design.area.encloses(area)
+  claim result.size == plan.palette.size
+  claim every color, cells in result { cells == cells_of_color_in(design, area, color) }
+  claim result.sum() == plan.wall.uncovered_cells(area)
+
   var counts = List.filled(plan.palette.size, 0)
   for y in area.y..area.bottom() {
     for x in area.x..area.right() {
