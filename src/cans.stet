@@ -86,7 +86,7 @@ pub spec fn nothing_is_cheaper(on_sale: [Can], wanted_ml: Int, price: Int) -> Bo
   }
 }
 
-// Returns the cheapest cans that hold at least this much.
+// Returns the cheapest cans that hold at least this much, or none if it isn't above 0.
 pub fn cheapest(on_sale: Cans, wanted_ml: Int) -> Basket {
   claim result.ml == ml_in(result.cans) and result.ml >= wanted_ml
   claim are_sold_for(result.cans, on_sale, result.price)

@@ -136,8 +136,12 @@ pub fn Mural.open_panels_of(self, artist: Str) -> List<Int> {
 
 // The numbers are those of all the artist's panels and no others, in ascending order.
 pub spec fn Mural.are_panels_of(self, numbers: [Int], artist: Str) -> Bool {
-  every number in numbers { 0 <= number < @panels.size and @panels[number].artist == artist }
-    and every number, panel in @panels { if panel.artist == artist { numbers.has(number) } }
+  every number in numbers {
+    0 <= number < @panels.size and @panels[number].artist == artist
+  }
+    and every number, panel in @panels {
+      if panel.artist == artist { numbers.has(number) }
+    }
     and every at in 1..numbers.size { numbers[at - 1] < numbers[at] }
 }
 

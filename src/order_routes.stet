@@ -17,6 +17,21 @@ pub fn show(caller: SignedIn<Text>, request: Request, id: Str) -> Order {
 
 // privacy.stet covers this, so new logic goes here and not in the handler.
 pub fn paint_order(state: State, people: Members, member_id: Str, id: Str) -> Order {
+  // The order is right for the drawings as they were saved, and for the latest supplies.
+  claim if succeeds {
+    access.visit(state, member_id, id) returns visit
+      and state.drawings.design(visit) returns design
+      and state.supplies.row(id) is some(supplies)
+      and result.has_enough_in_each_pot(design, visit.mural, supplies)
+      and result.fills_the_pots(visit.mural.plan.palette, supplies)
+  }
+
+  // The crew is sent it once there's an unveiling and supplies, and nobody is before.
+  claim succeeds
+    == (access.visit(state, member_id, id) returns visit
+      and visit.mural.is_unveiled
+      and state.supplies.has(id))
+
   visit = access.visit(state, member_id, id)
   design = state.drawings.design(visit)
   order.work_out(design, visit.mural, visit.supplies(state), people)

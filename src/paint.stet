@@ -8,9 +8,11 @@ pub spec fn cells_of_color(design: Picture, color: Int) -> Int {
 }
 
 pub spec fn cells_of_color_in(design: Picture, area: Rect, color: Int) -> Int {
-  range_list(area.y, area.bottom()).sum(y => {
-    range_list(area.x, area.right()).count(x => design.at(x, y) is some(used) and used == color)
-  })
+  range_list(area.y, area.bottom()).sum(y => in_row(design, area.x, area.right(), y, color))
+}
+
+spec fn in_row(design: Picture, left: Int, right: Int, y: Int, color: Int) -> Int {
+  range_list(left, right).count(x => design.at(x, y) is some(used) and used == color)
 }
 
 // Returns the number of cells of each color, in the palette's order.
@@ -33,7 +35,17 @@ pub fn count_in(design: Picture, area: Rect, plan: Plan) -> List<Int> {
 
   var counts = List.filled(plan.palette.size, 0)
   for y in area.y..area.bottom() {
+    invariant every color, cells in counts {
+      cells
+        == range_list(area.y, y).sum(above => in_row(design, area.x, area.right(), above, color))
+    }
+
+    spec before = counts
     for x in area.x..area.right() {
+      invariant every color, cells in counts {
+        cells == before[color] + in_row(design, area.x, x, y, color)
+      }
+
       if design.at(x, y) is some(color) { counts[color] += 1 }
     }
   }
