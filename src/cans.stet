@@ -43,7 +43,6 @@ fn Mix.plus(self, sizes: [Can], place: Int) -> Mix {
   counts[place] += 1
   proof if @adds_up(sizes) {
     places = range_list(0, sizes.size)
-    sum_differs_at(places, place, at => counts[at] * sizes[at].ml, at => @counts[at] * sizes[at].ml)
     sum_differs_at(
       places,
       place,
@@ -171,16 +170,4 @@ proof fn some_can_comes_last(sizes: [Can], amount: Int, price: Int) {
   }
 
   claim nothing_is_cheaper(sizes, amount, price)
-
-  prove every picked: List<Can> {
-    if picked.all(can => sizes.has(can)) and picked.sum(can => can.ml) >= amount {
-      picked.sum(can => can.price) >= price
-    }
-  } by {
-    if picked.last() is some(last) {
-      earlier = picked[..picked.size - 1]
-      prove picked.sum(can => can.ml) == earlier.sum(can => can.ml) + last.ml
-      prove picked.sum(can => can.price) == earlier.sum(can => can.price) + last.price
-    }
-  }
 }

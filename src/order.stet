@@ -4,7 +4,7 @@ import server/members { Members }
 import ./cans { Purchase }
 import ./mural { Mural }
 import ./paint
-import ./palette { Paint, Palette, symbols_differ }
+import ./palette { Paint, Palette }
 import ./picture { Picture }
 import ./pots { Share }
 import ./supplies { Supplies, Terms }
@@ -120,7 +120,6 @@ fn describe(share: Share, palette: Palette, people: Members) -> ArtistOrder {
   claim every color, ml in share.pots_ml { result.ml_of(palette[color].symbol) == ml }
 
   var entry = ArtistOrder { name: people.get(share.artist)?.name, panels: share.panels, pots: [] }
-  proof symbols_differ(palette)
   for color, ml in share.pots_ml {
     invariant entry.panels == share.panels and every other in 0..palette.size {
       entry.ml_of(palette[other].symbol) == if other < color { share.pots_ml[other] } else { 0 }
