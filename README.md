@@ -1,6 +1,6 @@
 # The Hidden Mural
 
-An HTTP service where painters design a wall together without seeing the whole. It deals out panels in waves, shows each artist only a thin strip of their finished neighbors, and checks that lines are continued. At the unveiling it returns the joined design, the shapes that span several artists and the paint needed.
+An HTTP service where painters design a wall together without seeing the whole. It deals out panels in waves, shows each artist only a thin strip of their finished neighbors, and checks that lines are continued. At the unveiling it returns the joined design, the shapes that span several artists and the paint needed, which it can turn into an order of cans.
 
 ## Running it
 
@@ -36,11 +36,37 @@ curl -s -X PUT $mural/panels/1 -H "$bo" --json '{"rows": ["..bbb", "bb.#.", "...
 
 # One shape of 10 cells crosses the wall, which needs 18 cells of plaster and 10 of blue.
 curl -s -X POST $mural/unveiling -H "$ann"
+
+# Ann says that a cell is half a meter wide, and what the shop sells.
+curl -s -X PUT $mural/supplies -H "$ann" --json '{
+  "cell_mm": 500, "coats": 2, "coverage": 8, "spare_percent": 10,
+  "cans": [{"ml": 250, "price": 600}, {"ml": 750, "price": 1400}, {"ml": 2500, "price": 3500}]}'
+
+# They buy a 750 and two 250s of plaster, and a 750 of blue, for 4000 cents.
+# Ann's pots hold 688 ml of plaster and 344 of blue, and Bo's hold 550 and 344.
+curl -s $mural/order -H "$bo"
 ```
 
 A picture has a text for each row, with a palette symbol for each cell, or `#` for a door or a window. The palette's first color is the background. Any other color on a finished neighbor's edge is a line, and the cell straight across must continue it. Panels are numbered from 0 in reading order, and `x` and `y` count cells from 0 at the wall's top left.
 
 A strip may be 1 deep, or at most an eighth of the panel's shorter side, so one that's deeper than 1 leaves more than half of the panel's cells hidden. Doors and windows don't count in this. So a very small panel, or one whose middle is a window, may have most or all of its paint in its strips. A mural that was saved with deeper strips keeps them.
+
+## Supplies and the order
+
+| Supplies have | Which is |
+|-|-|
+| `cell_mm` | A square cell's side |
+| `coats` | How many times each cell of the design is painted |
+| `coverage` | The square meters that a liter covers once |
+| `cans` | The sizes on sale, each with its `ml` and its `price` in cents |
+| `spare_percent` | How much extra goes in each pot, by default 0 |
+| `base_coats` | Coats of the background over every paintable cell, in addition to the design, by default 0 |
+| `colors` | Any colors that differ. Each has a `symbol`, and may have its own `coats`, `coverage` or `cans`, and the `stock_ml` that's already owned |
+
+Each artist paints the panels that they finished, from their own pot of each color, which is rounded up to a whole milliliter. Stock is used first, and the rest is bought as the cheapest mix of cans that holds enough. The order has:
+- `colors`: the whole palette, each with its `symbol`, `name`, `hex`, `cells`, `needed_ml`, `stock_ml`, the `cans` to buy by `ml` and `count`, their `price`, and the `left_ml` once the pots are filled.
+- `total_price`.
+- `artists`: in the order of their lowest panels, each with their `name`, `panels` and `pots`. A pot has a `symbol` and its `ml`, and empty ones are left out.
 
 ## Routes
 
@@ -54,12 +80,15 @@ A mural's *crew* is its organizer and its artists. Anyone else gets 404 for it.
 | `POST /murals` | a member | Plans a mural, and deals its first wave |
 | `GET /murals?limit=&from=` | a member | Lists their murals and their open panels. Pass a page's `next` as `from` |
 | `GET /murals/:id` | the crew | The plan, the wave, and each panel's artist and status: `waiting`, `open` or `finished` |
-| `DELETE /murals/:id` | the organizer | Deletes the mural and its drawings |
+| `DELETE /murals/:id` | the organizer | Deletes the mural, its drawings and its supplies |
 | `GET /murals/:id/panels/:number` | its artist | Their drawing or a sketch to start from, and the `strips` around it |
 | `PUT /murals/:id/panels/:number` | its artist | Takes the drawing's `rows`, and finishes the panel for good |
 | `PUT /murals/:id/panels/:number/artist` | the organizer | Hands an unfinished panel to the member with this `name` |
 | `POST /murals/:id/unveiling` | the organizer | Unveils a finished wall, and returns its `rows`, `shapes` and `paint`. A shape is traced as `runs` of cells |
 | `GET /murals/:id/unveiling` | the crew | The same reply, once it's unveiled |
+| `PUT /murals/:id/supplies` | the organizer | Takes the supplies, before or after the unveiling, in place of any earlier ones |
+| `GET /murals/:id/supplies` | the crew | The latest supplies |
+| `GET /murals/:id/order` | the crew | The paint order, once the mural is unveiled and has supplies |
 | `GET /healthz` | anyone | Says that the server is up |
 
 A refusal has an `error` code, a `message`, and often the `field` at fault, such as `rows[1][0]` for one cell. src/refusal.stet lists the service's own codes, and NOTES.md has the limits.
@@ -74,19 +103,27 @@ The proofs trust the library's sign-in and store. They're about calls that retur
 - Every paintable cell is in exactly one panel. A panel has a drawing exactly when it's finished, with a palette color in each paintable cell and none on a door or a window. The proofs below rely on these two, and they aren't checked again when the data is loaded.
 - A plan, the places of its panels and a finished panel never change. A drawing is saved once, by its panel's artist, and is only deleted with its mural.
 - In a new mural whose strips are deeper than 1, more than half of each panel's cells, counting doors and windows, lie in no strip (src/hiding.stet). That the limit is exactly an eighth, and that other refusals come first, is only tested.
-- Only the organizer unveils a mural, hands over its panels or deletes it. Once their account is gone, only its artists do, or it's deleted when the whole crew is gone. That they aren't turned away is only tested.
+- Only the organizer unveils a mural, hands over its panels, sets its supplies or deletes it. Once their account is gone, only its artists do, or it's deleted when the whole crew is gone. That they aren't turned away is only tested.
+- Supplies are only saved for a mural that exists, and are deleted exactly when it is.
 - Clearing up after a deleted account removes fewer than ten murals in one change, since other writers wait for it. That they all go in the end is only tested.
 
 **Proved of joining** (src/admission.stet and src/accounts.stet):
 - While the server has a join code, `POST /join` only makes an account for a request with exactly that code. The compiler keeps other code from calling the library's ways to make one, or from reading the code's text. Reading `JOIN_CODE` and the request's `code`, letting in those who have it, and keeping it out of replies, the log and the saved data are only tested.
 
 **Proved of drawing and unveiling,** whatever a mural's strip depth:
-- The reply or refusal for viewing a panel, sending a drawing or asking for the unveiling doesn't depend on any cell that the caller may not see (src/privacy.stet). Before the unveiling, they may see their own drawings, and the cells within a strip's depth straight across an edge of a panel that has been dealt to them. Those handlers only ask for their own caller, and the compiler keeps the others from calling for a drawing. That no write copies a drawing's colors to somewhere else is only tested. Nothing checks how long a reply takes.
+- The reply or refusal for viewing a panel, sending a drawing or asking for the unveiling or the order doesn't depend on any cell that the caller may not see (src/privacy.stet). Before the unveiling, they may see their own drawings, and the cells within a strip's depth straight across an edge of a panel that has been dealt to them. Those handlers only ask for their own caller, and the compiler keeps the others, such as those for supplies, from calling for a drawing. That no write copies a drawing's colors to somewhere else is only tested. Nothing checks how long a reply takes.
 - An artist is shown the whole strip of every finished neighbor, in its true colors. The `side` that a strip is labeled with is only tested.
 - The rows of a drawing can be read exactly when they're the panel's size, with a palette symbol in each paintable cell and `#` in the rest. It then passes the line check exactly when it continues the lines in its neighbors' saved drawings. So a line that's drawn to the edge of an unfinished neighbor only ends there at a door, a window or a corner that another line takes. A line that's drawn to the edge of a finished neighbor isn't checked, and may end there.
 - The sketch that an open panel's artist is shown is accepted if they send it back, and an unveiled wall is sent to all of its crew (src/progress.stet).
 - Each cell of the unveiled design has the symbol that its artist sent. Joining the drawings never panics, so none is found missing. That tracing the shapes, counting the paint and writing the rows don't panic is only tested.
 - Each color's count in the unveiling is its number of cells in the design, and the counts add up to the number of paintable cells.
+
+**Proved of the order** (src/pots.stet, src/cans.stet, src/order.stet and src/order_routes.stet):
+- It's given exactly to the crew of an unveiled mural that has supplies. That working it out doesn't panic, and which refusal the others get, are only tested.
+- Every artist has an entry with exactly their panels. Its pot of each color covers those panels by the saved supplies, with their coats, base coats and spare, and a milliliter less wouldn't. The entries' names and order, and that there are no others, are only tested.
+- Each color's `needed_ml` is the sum of its pots. Its stock and its cans add up to exactly that and its `left_ml`, which is never negative.
+- A color's cans are among those listed for it, its `price` is what they cost, and no cheaper mix of the listed cans would have been enough. The total is the sum of the prices. Which mix wins a tie is only tested.
+- These take a color's own `coats`, `coverage`, `cans` and stock from the same function as the code does. That one is only tested, as are the limits on supplies, and that those which are saved are those that were sent.
 
 The claims and the code share their idea of which cells a rectangle or a picture has, and which are paintable. Those small functions are only tested.
 
@@ -94,9 +131,11 @@ The claims and the code share their idea of which cells a rectangle or a picture
 
 **Only tested:**
 - Tracing shapes, against a slow model that compares all of each shape, on random walls with panels left out.
+- Ties between mixes of cans, against a slow model that ranks every mix.
+- That the slowest order takes under two seconds (test/large_order.stet). It takes about 0.3 s alone, and longer if many share a core. That drawings don't wait for it was only measured by hand.
 - Finding an artist for every panel, sharing panels evenly, and opening one panel for each artist in a wave.
-- Who may read a mural's plan and progress, and that no route mixes two crews' murals.
+- Who may read a mural's plan, progress and supplies, and that no route mixes two crews' murals.
 - That no route at all tells what's beyond a strip, by playing a scene in two worlds. The scenes have strips 1 and 2 deep, a corner, hand-overs, a stand-in and a finished wall.
 - That a repeated plan makes one mural, and that the responses stored for idempotency keys are small and keep nothing of a mural but its id.
-- That data saved before the limit on strips still opens, and its mural can be finished (test/old_mural.stet).
+- That data saved before the limit on strips still opens, and its mural can be finished and its paint ordered (test/old_mural.stet).
 - Requests that race, and surviving crashes and disk faults. test/run.stet paints the largest wall on the built server.
