@@ -1,7 +1,7 @@
 # Notes
 
 ## Open questions
-None.
+- Should the crew see more of the wall before the unveiling? The picture's ticket asks for "the wall as it stands, at any stage", but showing everyone's finished panels would break rule 2 and SPEC.md. So until the unveiling, each member's picture has only what they may already see, and the rest is gray. To show more, those rules would have to change first.
 
 ## Rules that must always hold
 1. Two panels that share an edge are never open for drawing at once.
@@ -18,6 +18,8 @@ None.
 12. Nobody runs short: each pot covers its artist's work, and each color's stock and cans add up to exactly its pots and what's left.
 13. No cheaper mix of the listed cans would have been enough.
 14. Before the unveiling, nothing about supplies or the order tells anyone anything about a drawing.
+15. Once the wall is unveiled, its picture is the unveiled design, cell for cell.
+16. In the wall's picture, every paintable cell is in exactly one rectangle, and no door or window is in any.
 
 ## Other rules
 - The collective is everyone with an account. An organizer may name any member as an artist, without an invitation.
@@ -57,3 +59,7 @@ None.
 - Stock is used first, and the rest is the cheapest mix of that color's cans that holds enough. Ties go to the least paint, then the fewest cans, then the most of the largest size, of the next largest, and so on.
 - An order lists every artist, even one with no pots. Each deleted account keeps its own entry, with a null name.
 - Any order comes back in two seconds, and doesn't hold up other people's drawings.
+- Any of the crew gets the wall's picture, at any stage and without supplies. Before the unveiling, it shows their own finished panels, and finished neighbors' strips beside the panels that have been dealt to them. So an organizer with no panel sees only gray.
+- In the picture, a color is its `hex` as the plan wrote it, and a paintable cell with none to show is `#cccccc`. A sketch isn't shown, and a hidden cell looks like one that isn't drawn yet.
+- The picture has a rectangle for each longest stretch of a row with the same fill, across panels, in reading order. Fills are compared as text, so a palette's `#cccccc` runs on into the gray, and its `#CCCCCC` doesn't.
+- The largest wall's picture comes back in two seconds, and doesn't hold up other people's drawings.
