@@ -1,11 +1,12 @@
 // Who may do what. Handlers reach a mural through a Visit, and don't test the caller themselves.
 import error
 import server/members { Members }
-import ./geometry { Rect }
+import ./geometry { Rect, Slot }
 import ./mural { Mural }
 import ./refusal { Refusal }
 import ./state { State }
 import ./supplies { Supplies }
+import ./wall { Wall }
 
 // A mural, as it's been looked up by one of its crew.
 pub check Visit { pub mural_id: Text, pub mural: Mural, pub member_id: Text }
@@ -59,3 +60,30 @@ pub fn Visit.own_panel(self, number: Int) -> OwnPanel {
 }
 
 pub fn OwnPanel.area(self) -> Rect { @mural.plan.wall.area_of(@mural.panels[@number].slot) }
+
+// The part of the wall that the caller may see. Before the unveiling, that's the panels that have
+// been dealt to them, and the strips around those.
+pub type Sight { wall: Wall, is_unveiled: Bool, dealt: Set<Slot> }
+
+pub fn Visit.sight(self) -> Sight {
+  var dealt = Set<Slot>()
+  for panel in @mural.panels {
+    if panel.artist == @member_id and panel.status is not :waiting { dealt.add(panel.slot) }
+  }
+
+  Sight { wall: @mural.plan.wall, is_unveiled: @mural.is_unveiled, dealt }
+}
+
+// From any cell of a panel or of its strips, a straight step of a strip's depth ends in the panel.
+pub fn Sight.has(self, x: Int, y: Int) -> Bool {
+  depth = @wall.strip_depth
+  @is_unveiled
+    or @is_dealt(x - depth, y)
+    or @is_dealt(x + depth, y)
+    or @is_dealt(x, y - depth)
+    or @is_dealt(x, y + depth)
+}
+
+fn Sight.is_dealt(self, x: Int, y: Int) -> Bool {
+  @wall.area().has(x, y) and @dealt.has(@wall.slot_at(x, y))
+}

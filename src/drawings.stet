@@ -239,6 +239,19 @@ pub fn Drawings.design(self, visit: Visit) -> Picture {
   })
 }
 
+// The whole wall, with a color in each cell that has been drawn and that the caller may see.
+pub fn Drawings.view(self, visit: Visit) -> Picture {
+  var by_slot = Map<Slot, Picture>()
+  for number, panel in visit.mural.panels {
+    if @pictures.get((visit.mural_id, number)) is some(drawing) { by_slot[panel.slot] = drawing }
+  }
+
+  (wall, sight) = (visit.mural.plan.wall, visit.sight())
+  Picture.of(wall.area(), (x, y) => {
+    if sight.has(x, y) { by_slot.get(wall.slot_at(x, y))?.at(x, y) } else { none }
+  })
+}
+
 pub fn Drawings.remove_mural(edit self, mural_id: Str) {
   _ = @pictures.remove_range(:under(mural_id))
 }

@@ -26,6 +26,30 @@ fn cells_near(take painted: Painted, area: Rect, depth: Int) -> Painted {
   painted
 }
 
+// Each of the crew's view has the painted cells that are in or near a panel that they've been
+// dealt.
+fn check_views(state: State, painted: Painted) {
+  mural = access.visit(state, "ann", "wall").mural
+  wall = mural.plan.wall
+  for member in mural.crew() {
+    var expected = Painted(), shown = Painted()
+    for panel in mural.panels {
+      if panel.artist != member or panel.status is :waiting { continue }
+      area = wall.area_of(panel.slot)
+      for (x, y), color in painted {
+        is_across = area.x <= x < area.right() and gap(y, area.y, area.bottom()) <= wall.strip_depth
+        is_beside = area.y <= y < area.bottom() and gap(x, area.x, area.right()) <= wall.strip_depth
+        if is_across or is_beside { expected[(x, y)] = color }
+      }
+    }
+
+    note_cells(edit shown, state.drawings.view(access.visit(state, member, "wall")))
+    expect shown == expected
+  }
+}
+
+fn gap(at: Int, start: Int, end: Int) -> Int { max(start - at, at + 1 - end) }
+
 // Continues one of the lines that reach each cell, and paints the other cells at random.
 fn random_drawing(edit rng: Rng, canvas: Picture, painted: Painted) -> Picture {
   var cells = Painted()
@@ -58,6 +82,7 @@ test "artists see exactly the strips, and the design is what they drew" (seed: u
     state.drawings.add(own, drawing)
     state.edit_mural("wall", mural => mural.finish(number))
     note_cells(edit painted, drawing)
+    check_views(state, painted)
   }
 
   state.edit_mural("wall", mural => mural.unveil())
@@ -65,4 +90,7 @@ test "artists see exactly the strips, and the design is what they drew" (seed: u
   var unveiled = Painted()
   note_cells(edit unveiled, design)
   expect unveiled == painted and paint.count(design, plan).sum() == painted.size
+  for member in planned.crew() {
+    expect state.drawings.view(access.visit(state, member, "wall")) == design
+  }
 }

@@ -4,7 +4,7 @@ import ./geometry { Rect }
 import ./palette { Color, Paint }
 import ./wall { Wall }
 
-// A cell is none where there's a door or a window.
+// A cell is none where there's a door or a window, or in a member's view, no color to show.
 pub type Picture { pub readonly area: Rect, pub readonly rows: List<List<Color?>> }
   claim @rows.size == @area.height
   claim every row in @rows { row.size == @area.width }
