@@ -13,5 +13,5 @@ limits src/main.stet
   nobody may use members.sign_up, members.sign_up_by_name, members.sign_up_as_guest, members.sign_up_with_identity
   // So that the join code can't reach a reply, the log or the saved data.
   only src/admission may use settings.Secret.expose, settings.secret
-  // src/privacy.stet covers these three. A new way to read a drawing needs a proof there too.
-  only src/state may use src/drawings.stet except src/drawings.Drawings.easel, src/drawings.Drawings.add, src/drawings.Drawings.design
+  // src/privacy.stet covers these four. A new way to read a drawing needs a proof there too.
+  only src/state may use src/drawings.stet except src/drawings.Drawings.easel, src/drawings.Drawings.add, src/drawings.Drawings.design, src/drawings.Drawings.view

@@ -14,6 +14,7 @@ import ./drawings { Drawings }
 import ./mural_routes
 import ./order_routes
 import ./panel_routes
+import ./picture_routes
 import ./privacy  // Nothing calls this or `progress`. They're imported so that they're proved.
 import ./progress
 import ./state { State, database }
@@ -27,12 +28,14 @@ claim never uses members.sign_up_and_log_in except [accounts.join]
 claim never uses Drawings.easel except [panel_routes.easel_reply]
 claim never uses Drawings.add except [panel_routes.finish_panel]
 claim never uses Drawings.design except [unveiling_routes.unveiling, order_routes.paint_order]
+claim never uses Drawings.view except [picture_routes.wall_picture]
 
 // And only these handlers call those, each with a claim that it does so for its own caller.
 claim never uses panel_routes.easel_reply except [panel_routes.show]
 claim never uses panel_routes.finish_panel except [panel_routes.finish]
 claim never uses unveiling_routes.unveiling except [unveiling_routes.show]
 claim never uses order_routes.paint_order except [order_routes.show]
+claim never uses picture_routes.wall_picture except [picture_routes.show]
 
 // Deleting many murals in one change would hold up every writer. These two only delete a few.
 claim never uses State.remove_mural except [mural_routes.delete, State.remove_member]
@@ -44,6 +47,7 @@ fn add_routes(edit router: http.Router<Text>) {
   unveiling_routes.add_routes(edit router)
   supplies_routes.add_routes(edit router)
   order_routes.add_routes(edit router)
+  picture_routes.add_routes(edit router)
   router.health("/healthz", () => true)
 }
 

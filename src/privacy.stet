@@ -1,5 +1,5 @@
 // Proves that no reply or refusal depends on a cell that its caller may not see. Nothing calls this
-// code. It covers the four functions that read a drawing, and main.stet rules out any other.
+// code. It covers the five functions that read a drawing, and main.stet rules out any other.
 import error
 import server/members { Members }
 import ./access
@@ -7,6 +7,7 @@ import ./drawings
 import ./mural { Mural }
 import ./order_routes
 import ./panel_routes
+import ./picture_routes
 import ./state { State }
 import ./unveiling_routes
 
@@ -131,5 +132,20 @@ pub fn the_order_shows_nothing_hidden(
 
   in_first = outcome(() => order_routes.paint_order(first, people, viewer, id))
   in_second = outcome(() => order_routes.paint_order(second, people, viewer, id))
+  proof_only(identical(in_first, in_second))
+}
+
+// GET /murals/:id/picture
+pub fn the_picture_shows_nothing_hidden(
+  first: State,
+  second: State,
+  viewer: Str,
+  id: Str,
+) -> ProofOnly<Bool> fails nothing {
+  proved require look_alike(first, second, viewer)
+  claim result
+
+  in_first = outcome(() => picture_routes.wall_picture(first, viewer, id))
+  in_second = outcome(() => picture_routes.wall_picture(second, viewer, id))
   proof_only(identical(in_first, in_second))
 }
