@@ -31,6 +31,14 @@ fn main() {
     panic("the strip isn't as it was planned")
   }
 
+  // The picture shows him those same ten cells, in six rectangles, with gray on either side.
+  picture = bo.get("/murals/{id}/picture").body.utf8_lossy()
+  if picture.count("<rect ") != 16
+      or picture.count(`width="3" height="1" fill="#cccccc"`) != 5
+      or picture.count(`width="5" height="1" fill="#cccccc"`) != 5 {
+    panic("the picture doesn't show just the strip")
+  }
+
   sketch = json.object().put("rows", easel.rows).finish()
   _ = bo.request(panel, web.Request { method: "PUT", body: :json(sketch) })
   wall = ann.post("/murals/{id}/unveiling", :empty).parse_json<Unveiling>()

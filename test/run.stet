@@ -81,6 +81,15 @@ fn main() {
     panic("the two shapes weren't traced whole")
   }
 
+  // This is the slowest picture, with the most panels and windows, and hardly a cell to merge.
+  began = Clock.monotonic()
+  picture = organizer.request("/murals/{mural.id}/picture", web.Request { max_body: 20_000_000 })
+  if Clock.monotonic() - began > 2s { panic("the picture took over two seconds") }
+  svg = picture.body.utf8_lossy()
+  if svg.count(`width="1"`) + 2 * svg.count(`width="2"`) != paintable {
+    panic("the picture doesn't cover the wall")
+  }
+
   _ = exec.stop(server, :kill, 0s)
   server = program.start()
   if artists["bo"].get_json<Unveiling>(unveiling) != wall { panic("the mural has changed") }
