@@ -239,10 +239,37 @@ pub fn Drawings.design(self, visit: Visit) -> Picture {
   })
 }
 
+// The caller may see this cell, and a saved drawing has this color there.
+spec fn Drawings.show(self, visit: Visit, x: Int, y: Int, color: Color) -> Bool {
+  (visit.mural.is_unveiled or visit.is_near_own_panel(x, y))
+    and any number in 0..visit.mural.panels.size {
+      @color_at(visit.mural_id, number, x, y) == color
+    }
+}
+
+pub spec fn Drawings.are_seen_in(self, view: Picture, visit: Visit) -> Bool {
+  view.area == visit.mural.plan.wall.area()
+    and every x: Int, y: Int, color: Color { (view.at(x, y) == color) == @show(visit, x, y, color) }
+}
+
 // The whole wall, with a color in each cell that has been drawn and that the caller may see.
 pub fn Drawings.view(self, visit: Visit) -> Picture {
+  spec is_in_order = @agree_with(visit.mural_id, visit.mural)
+  claim if is_in_order { @are_seen_in(result, visit) }
+
   var by_slot = Map<Slot, Picture>()
   for number, panel in visit.mural.panels {
+    invariant by_slot.size <= number
+    invariant every slot, _ in by_slot {
+      any done in 0..number { visit.mural.panels[done].slot == slot }
+    }
+
+    invariant if is_in_order {
+      every done in 0..number {
+        by_slot.get(visit.mural.panels[done].slot) == @pictures.row((visit.mural_id, done))
+      }
+    }
+
     if @pictures.get((visit.mural_id, number)) is some(drawing) { by_slot[panel.slot] = drawing }
   }
 

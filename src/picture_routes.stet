@@ -2,6 +2,7 @@
 import server/http { Request, Response, SignedIn }
 import server/verbs { Verbs }
 import ./access
+import ./drawings
 import ./state { State, database }
 import ./svg { Svg }
 
@@ -17,6 +18,27 @@ pub fn show(caller: SignedIn<Text>, request: Request, id: Str) -> Response {
 
 // privacy.stet covers this, so new logic goes here and not in the handler.
 pub fn wall_picture(state: State, member_id: Str, id: Str) -> Svg {
+  // All of the crew get it at any stage, and nobody else does.
+  claim succeeds == (access.visit(state, member_id, id) returns _)
+
+  // It has the saved color of each cell that the caller may see, and is gray in the rest.
+  claim if state.is_valid() and succeeds {
+    access.visit(state, member_id, id) returns visit
+      and state.drawings.are_seen_in(state.drawings.view(visit), visit)
+      and result.shows(state.drawings.view(visit), visit.mural.plan)
+  }
+
+  // Once the wall is unveiled, it's the unveiled design.
+  claim if state.is_valid() and succeeds {
+    access.visit(state, member_id, id) returns visit
+      and if state.drawings.design(visit) returns design { result.shows(design, visit.mural.plan) }
+  }
+
   visit = access.visit(state, member_id, id)
-  Svg.of(state.drawings.view(visit), visit.mural.plan)
+  view = state.drawings.view(visit)
+  proof if state.is_valid() and state.drawings.design(visit) returns design {
+    drawings.unveiled_view_is_the_design(state.drawings, visit, view, design)
+  }
+
+  Svg.of(view, visit.mural.plan)
 }

@@ -145,6 +145,13 @@ pub fn the_picture_shows_nothing_hidden(
   proved require look_alike(first, second, viewer)
   claim result
 
+  proof if access.visit(first, viewer, id) returns visit {
+    prove access.visit(second, viewer, id) returns same and identical(same, visit)
+    if first.drawings.view(visit) returns a and second.drawings.view(visit) returns b {
+      drawings.same_sights_make_the_same_wall(first.drawings, second.drawings, visit, a, b)
+    }
+  }
+
   in_first = outcome(() => picture_routes.wall_picture(first, viewer, id))
   in_second = outcome(() => picture_routes.wall_picture(second, viewer, id))
   proof_only(identical(in_first, in_second))

@@ -119,3 +119,68 @@ pub proof fn same_cells_make_the_same_design(
 
   picture.same_cells_make_the_same_picture(a, b)
 }
+
+pub proof fn same_sights_make_the_same_wall(
+  first: Drawings,
+  second: Drawings,
+  visit: Visit,
+  a: Picture,
+  b: Picture,
+) {
+  spec id = visit.mural_id
+
+  require first.are_seen_in(a, visit), second.are_seen_in(b, visit)
+  require every number: Int, x: Int, y: Int {
+    if visit.mural.is_unveiled or visit.is_near_own_panel(x, y) {
+      first.color_at(id, number, x, y) == second.color_at(id, number, x, y)
+    }
+  }
+
+  claim identical(a, b)
+
+  prove every x: Int, y: Int, color: Color {
+    first.show(visit, x, y, color) == second.show(visit, x, y, color)
+  }
+
+  prove every x: Int, y: Int { picture.agree_at(a, b, x, y) } by {
+    if a.at(x, y) is some(color) { prove first.show(visit, x, y, color) }
+    if b.at(x, y) is some(color) { prove second.show(visit, x, y, color) }
+  }
+
+  picture.same_cells_make_the_same_picture(a, b)
+}
+
+// For the claim that the picture of an unveiled wall is its design.
+pub proof fn unveiled_view_is_the_design(
+  drawings: Drawings,
+  visit: Visit,
+  view: Picture,
+  design: Picture,
+) {
+  spec id = visit.mural_id
+  spec wall = visit.mural.plan.wall
+
+  require visit.mural.is_unveiled, drawings.agree_with(id, visit.mural)
+  require drawings.are_seen_in(view, visit)
+  require design.area == wall.area(),
+    design.fits(wall),
+    drawings.are_all_in(design, id, visit.mural)
+
+  claim identical(view, design)
+
+  prove every x: Int, y: Int { picture.agree_at(view, design, x, y) } by {
+    if view.at(x, y) is some(color) {
+      prove drawings.show(visit, x, y, color) and design.at(x, y) == color
+    }
+
+    if design.at(x, y) is some(color) {
+      prove every number, panel in visit.mural.panels {
+        if wall.area_of(panel.slot).has(x, y) { drawings.color_at(id, number, x, y) == color }
+      }
+
+      prove drawings.show(visit, x, y, color)
+    }
+  }
+
+  picture.same_cells_make_the_same_picture(view, design)
+}
