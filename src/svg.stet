@@ -87,6 +87,8 @@ pub fn Svg.of(picture: Picture, plan: Plan) -> Svg {
   var stretches = List<Stretch>()
   for y in 0..area.height {
     invariant are_true_to(stretches, picture, plan) and are_longest_and_in_order(stretches)
+
+    // The stretches cover the rows above, and don't reach this one.
     invariant cover_up_to(stretches, plan.wall, 0, y)
     invariant every stretch in stretches { stretch.y < y }
 

@@ -146,8 +146,6 @@ pub proof fn same_sights_make_the_same_wall(
     if a.at(x, y) is some(color) { prove first.show(visit, x, y, color) }
     if b.at(x, y) is some(color) { prove second.show(visit, x, y, color) }
   }
-
-  picture.same_cells_make_the_same_picture(a, b)
 }
 
 // For the claim that the picture of an unveiled wall is its design.
@@ -181,6 +179,4 @@ pub proof fn unveiled_view_is_the_design(
       prove drawings.show(visit, x, y, color)
     }
   }
-
-  picture.same_cells_make_the_same_picture(view, design)
 }
