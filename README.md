@@ -1,6 +1,6 @@
 # The Hidden Mural
 
-An HTTP service where painters design a wall together without seeing the whole. It deals out panels in waves, shows each artist only a thin strip of their finished neighbors, and checks that lines are continued. At the unveiling it returns the joined design, the shapes that span several artists and the paint needed, which it can turn into an order of cans.
+An HTTP service where painters design a wall together without seeing the whole. It deals out panels in waves, shows each artist only a thin strip of their finished neighbors, and checks that lines are continued. At the unveiling it returns the joined design, the shapes that span several artists and the paint needed, which it can turn into an order of cans. It also draws the wall as a picture, to follow its progress and then to paint from.
 
 ## Running it
 
@@ -37,6 +37,9 @@ curl -s -X PUT $mural/panels/1 -H "$bo" --json '{"rows": ["..bbb", "bb.#.", "...
 # One shape of 10 cells crosses the wall, which needs 18 cells of plaster and 10 of blue.
 curl -s -X POST $mural/unveiling -H "$ann"
 
+# Bo saves the wall's picture, to open in a browser or to print.
+curl -s $mural/picture -H "$bo" -o river.svg
+
 # Ann says that a cell is half a meter wide, and what the shop sells.
 curl -s -X PUT $mural/supplies -H "$ann" --json '{
   "cell_mm": 500, "coats": 2, "coverage": 8, "spare_percent": 10,
@@ -47,9 +50,15 @@ curl -s -X PUT $mural/supplies -H "$ann" --json '{
 curl -s $mural/order -H "$bo"
 ```
 
-A picture has a text for each row, with a palette symbol for each cell, or `#` for a door or a window. The palette's first color is the background. Any other color on a finished neighbor's edge is a line, and the cell straight across must continue it. Panels are numbered from 0 in reading order, and `x` and `y` count cells from 0 at the wall's top left.
+A drawing has a text for each row, with a palette symbol for each cell, or `#` for a door or a window. The palette's first color is the background. Any other color on a finished neighbor's edge is a line, and the cell straight across must continue it. Panels are numbered from 0 in reading order, and `x` and `y` count cells from 0 at the wall's top left.
 
 A strip may be 1 deep, or at most an eighth of the panel's shorter side, so one that's deeper than 1 leaves more than half of the panel's cells hidden. Doors and windows don't count in this. So a very small panel, or one whose middle is a window, may have most or all of its paint in its strips. A mural that was saved with deeper strips keeps them.
+
+## The wall's picture
+
+The picture is an SVG with a unit for each cell, and a `rect` for each longest stretch of a row that has one `fill`. A color is its palette `hex`, a paintable cell with none to show is gray (`#cccccc`), and doors and windows are left empty.
+
+Once the wall is unveiled, all of the crew get the whole design. **Until then, a picture only has what its caller may already see:** their own finished panels, and the strips of finished neighbors beside the panels that they've been dealt. Everything else is gray, whether or not it has been drawn, so an organizer with no panel sees only gray. `GET /murals/:id` says which panels are finished.
 
 ## Supplies and the order
 
@@ -86,6 +95,7 @@ A mural's *crew* is its organizer and its artists. Anyone else gets 404 for it.
 | `PUT /murals/:id/panels/:number/artist` | the organizer | Hands an unfinished panel to the member with this `name` |
 | `POST /murals/:id/unveiling` | the organizer | Unveils a finished wall, and returns its `rows`, `shapes` and `paint`. A shape is traced as `runs` of cells |
 | `GET /murals/:id/unveiling` | the crew | The same reply, once it's unveiled |
+| `GET /murals/:id/picture` | the crew | As much of the wall as they may see, as `image/svg+xml` |
 | `PUT /murals/:id/supplies` | the organizer | Takes the supplies, before or after the unveiling, in place of any earlier ones |
 | `GET /murals/:id/supplies` | the crew | The latest supplies |
 | `GET /murals/:id/order` | the crew | The paint order, once the mural is unveiled and has supplies |
@@ -111,12 +121,18 @@ The proofs trust the library's sign-in and store. They're about calls that retur
 - While the server has a join code, `POST /join` only makes an account for a request with exactly that code. The compiler keeps other code from calling the library's ways to make one, or from reading the code's text. Reading `JOIN_CODE` and the request's `code`, letting in those who have it, and keeping it out of replies, the log and the saved data are only tested.
 
 **Proved of drawing and unveiling,** whatever a mural's strip depth:
-- The reply or refusal for viewing a panel, sending a drawing or asking for the unveiling or the order doesn't depend on any cell that the caller may not see (src/privacy.stet). Before the unveiling, they may see their own drawings, and the cells within a strip's depth straight across an edge of a panel that has been dealt to them. Those handlers only ask for their own caller, and the compiler keeps the others, such as those for supplies, from calling for a drawing. That no write copies a drawing's colors to somewhere else is only tested. Nothing checks how long a reply takes.
+- The reply or refusal for viewing a panel, sending a drawing or asking for the unveiling, the order or the picture's rectangles doesn't depend on any cell that the caller may not see (src/privacy.stet). Before the unveiling, they may see their own drawings, and the cells within a strip's depth straight across an edge of a panel that has been dealt to them. Those handlers only ask for their own caller, and the compiler keeps the others, such as those for supplies, from calling for a drawing. That no write copies a drawing's colors to somewhere else is only tested. Nothing checks how long a reply takes.
 - An artist is shown the whole strip of every finished neighbor, in its true colors. The `side` that a strip is labeled with is only tested.
 - The rows of a drawing can be read exactly when they're the panel's size, with a palette symbol in each paintable cell and `#` in the rest. It then passes the line check exactly when it continues the lines in its neighbors' saved drawings. So a line that's drawn to the edge of an unfinished neighbor only ends there at a door, a window or a corner that another line takes. A line that's drawn to the edge of a finished neighbor isn't checked, and may end there.
 - The sketch that an open panel's artist is shown is accepted if they send it back, and an unveiled wall is sent to all of its crew (src/progress.stet).
 - Each cell of the unveiled design has the symbol that its artist sent. Joining the drawings never panics, so none is found missing. That tracing the shapes, counting the paint and writing the rows don't panic is only tested.
 - Each color's count in the unveiling is its number of cells in the design, and the counts add up to the number of paintable cells.
+
+**Proved of the wall's picture** (src/svg.stet and src/picture_routes.stet):
+- It's given exactly to the crew, at any stage. That working it out doesn't panic, and which refusal the others get, are only tested.
+- Every paintable cell is in exactly one rectangle, and no door or window is in any. The rectangles are in reading order, and two that touch in a row have different fills.
+- A cell that has been drawn and that the caller may see has its color's `hex`, and every other paintable cell is gray. Once the wall is unveiled, the picture is the unveiled design, cell for cell.
+- These are about the wall's size and the list of rectangles. Writing those out as SVG and sending it are only tested. That no seams show rests on the viewer's honoring `shape-rendering="crispEdges"`.
 
 **Proved of the order** (src/pots.stet, src/cans.stet, src/order.stet and src/order_routes.stet):
 - It's given exactly to the crew of an unveiled mural that has supplies. That working it out doesn't panic, and which refusal the others get, are only tested.
@@ -133,9 +149,10 @@ The claims and the code share their idea of which cells a rectangle or a picture
 - Tracing shapes, against a slow model that compares all of each shape, on random walls with panels left out.
 - Ties between mixes of cans, against a slow model that ranks every mix.
 - That the slowest order takes under two seconds (test/large_order.stet). It takes about 0.3 s alone, and longer if many share a core. That drawings don't wait for it was only measured by hand.
+- That the largest walls' pictures take under two seconds (test/large_picture.stet and test/run.stet). The slowest takes about 0.1 s. That drawings don't wait for it was only measured by hand.
 - Finding an artist for every panel, sharing panels evenly, and opening one panel for each artist in a wave.
 - Who may read a mural's plan, progress and supplies, and that no route mixes two crews' murals.
 - That no route at all tells what's beyond a strip, by playing a scene in two worlds. The scenes have strips 1 and 2 deep, a corner, hand-overs, a stand-in and a finished wall.
 - That a repeated plan makes one mural, and that the responses stored for idempotency keys are small and keep nothing of a mural but its id.
-- That data saved before the limit on strips still opens, and its mural can be finished and its paint ordered (test/old_mural.stet).
+- That data saved before the limit on strips still opens, and its mural can be pictured and finished, and its paint ordered (test/old_mural.stet).
 - Requests that race, and surviving crashes and disk faults. test/run.stet paints the largest wall on the built server.
