@@ -105,43 +105,48 @@ A refusal has an `error` code, a `message`, and often the `field` at fault, such
 
 ## How it's checked
 
-The proofs trust the library's sign-in and store. They're about calls that return, so they only rule out a panic where that's said.
+The proofs trust the library's sign-in and store, and they share these gaps, which are only tested:
+- That the code doesn't panic, except where that's said below.
+- That a route hands the proved code the mural, panel and rows that were sent, and sends its answer back unchanged.
+- Which error a refused request gets.
+- The small functions that say which cells a rectangle or a picture has, and which are paintable. The claims and the code both use them.
 
 **Proved of the saved data, for every route and job** (src/mural.stet and src/state.stet):
 - Two panels that share an edge are never open at once, and never have the same artist.
 - Until every panel is finished, one is open, and the mural isn't unveiled. Once it's unveiled, it stays so.
-- Every paintable cell is in exactly one panel. A panel has a drawing exactly when it's finished, with a palette color in each paintable cell and none on a door or a window. The proofs below rely on these two, and they aren't checked again when the data is loaded.
+- Every paintable cell is in exactly one panel. A panel has a drawing exactly when it's finished, with a palette color in each paintable cell and none on a door or a window. The proofs below rely on both of these, and neither is checked again when the data is loaded.
 - A plan, the places of its panels and a finished panel never change. A drawing is saved once, by its panel's artist, and is only deleted with its mural.
 - In a new mural whose strips are deeper than 1, more than half of each panel's cells, counting doors and windows, lie in no strip (src/hiding.stet). That the limit is exactly an eighth, and that other refusals come first, is only tested.
-- Only the organizer unveils a mural, hands over its panels, sets its supplies or deletes it. Once their account is gone, only its artists do, or it's deleted when the whole crew is gone. That they aren't turned away is only tested.
+- Only the organizer unveils a mural, hands over its panels, sets its supplies or deletes it. Once their account is gone, only its artists can. The server itself only deletes a mural when the whole crew's accounts are gone. That the organizer and their stand-ins are let through is only tested.
 - Supplies are only saved for a mural that exists, and are deleted exactly when it is.
 - Clearing up after a deleted account removes fewer than ten murals in one change, since other writers wait for it. That they all go in the end is only tested.
 
 **Proved of joining** (src/admission.stet and src/accounts.stet):
-- While the server has a join code, `POST /join` only makes an account for a request with exactly that code. The compiler keeps other code from calling the library's ways to make one, or from reading the code's text. Reading `JOIN_CODE` and the request's `code`, letting in those who have it, and keeping it out of replies, the log and the saved data are only tested.
+- While the server has a join code, `POST /join` only makes an account for a request with exactly that code. The compiler keeps other code from calling the library's ways to make one, or from reading the code's text.
+- The rest is only tested: reading `JOIN_CODE` and the request's `code`, letting in those who have the code, and keeping it out of replies, the log and the saved data.
 
 **Proved of drawing and unveiling,** whatever a mural's strip depth:
-- The reply or refusal for viewing a panel, sending a drawing or asking for the unveiling, the order or the picture's rectangles doesn't depend on any cell that the caller may not see (src/privacy.stet). Before the unveiling, they may see their own drawings, and the cells within a strip's depth straight across an edge of a panel that has been dealt to them. Those handlers only ask for their own caller, and the compiler keeps the others, such as those for supplies, from calling for a drawing. That no write copies a drawing's colors to somewhere else is only tested. Nothing checks how long a reply takes.
+- No reply or refusal depends on a cell that the caller may not see (src/privacy.stet). This covers viewing a panel, sending a drawing, the unveiling, the order and the picture, and the compiler keeps the other routes from asking for a drawing. That no write copies a drawing's colors to somewhere else is only tested. Nothing checks whether a reply's timing gives anything away.
+- Before the unveiling, a caller may see only their own drawings, and the strips beside the open or finished panels that are theirs at that moment. So an organizer can see an open panel's strips by handing it to themselves.
 - An artist is shown the whole strip of every finished neighbor, in its true colors. The `side` that a strip is labeled with is only tested.
-- The rows of a drawing can be read exactly when they're the panel's size, with a palette symbol in each paintable cell and `#` in the rest. It then passes the line check exactly when it continues the lines in its neighbors' saved drawings. So a line that's drawn to the edge of an unfinished neighbor only ends there at a door, a window or a corner that another line takes. A line that's drawn to the edge of a finished neighbor isn't checked, and may end there.
+- An open panel's drawing passes its checks exactly when it's the panel's size, has a palette symbol in each paintable cell and `#` in the rest, and continues its finished neighbors' lines.
+- So a line that's drawn to the edge of an unfinished neighbor goes on, unless it meets a door or a window, or another line takes the corner. A line that's drawn to the edge of a finished neighbor isn't checked, and may end there.
 - The sketch that an open panel's artist is shown is accepted if they send it back, and an unveiled wall is sent to all of its crew (src/progress.stet).
-- Each cell of the unveiled design has the symbol that its artist sent. Joining the drawings never panics, so none is found missing. That tracing the shapes, counting the paint and writing the rows don't panic is only tested.
+- Each cell of the unveiled design has the symbol that its artist sent. Joining the drawings never panics, so none is found missing.
 - Each color's count in the unveiling is its number of cells in the design, and the counts add up to the number of paintable cells.
 
 **Proved of the wall's picture** (src/svg.stet and src/picture_routes.stet):
-- It's given exactly to the crew, at any stage. That working it out doesn't panic, and which refusal the others get, are only tested.
+- All of the crew get it, at any stage, and nobody else does.
 - Every paintable cell is in exactly one rectangle, and no door or window is in any. The rectangles are in reading order, and two that touch in a row have different fills.
 - A cell that has been drawn and that the caller may see has its color's `hex`, and every other paintable cell is gray. Once the wall is unveiled, the picture is the unveiled design, cell for cell.
 - These are about the wall's size and the list of rectangles. Writing those out as SVG and sending it are only tested. That no seams show rests on the viewer's honoring `shape-rendering="crispEdges"`.
 
 **Proved of the order** (src/pots.stet, src/cans.stet, src/order.stet and src/order_routes.stet):
-- It's given exactly to the crew of an unveiled mural that has supplies. That working it out doesn't panic, and which refusal the others get, are only tested.
-- Every artist has an entry with exactly their panels. Its pot of each color covers those panels by the saved supplies, with their coats, base coats and spare, and a milliliter less wouldn't. The entries' names and order, and that there are no others, are only tested.
+- All of the crew get it once the mural is unveiled and has supplies. Nobody gets it before then, and outsiders never do.
+- Every artist has an entry with exactly their panels. Each of its pots holds enough for those panels, with their coats, base coats and spare, and a milliliter less wouldn't do. The entries' names and order are only tested. So is that there's no extra entry, whose paint would be bought too.
 - Each color's `needed_ml` is the sum of its pots. Its stock and its cans add up to exactly that and its `left_ml`, which is never negative.
 - A color's cans are among those listed for it, its `price` is what they cost, and no cheaper mix of the listed cans would have been enough. The total is the sum of the prices. Which mix wins a tie is only tested.
-- These take a color's own `coats`, `coverage`, `cans` and stock from the same function as the code does. That one is only tested, as are the limits on supplies, and that those which are saved are those that were sent.
-
-The claims and the code share their idea of which cells a rectangle or a picture has, and which are paintable. Those small functions are only tested.
+- All of this goes by the saved supplies. Checking their limits, saving them as they were sent, and looking up a color's own `coats`, `coverage`, `cans` and stock are only tested.
 
 **Only checked as it runs:** a mural has no more drawings than finished panels, and a member organizes at most 100 murals.
 
