@@ -1,6 +1,9 @@
 import server/scenarios { anonymous }
 import ./samples
-import ./scenes { draw, plan_json, plan_mural, sign_up, stored_bytes, with_key, with_server }
+import ./scenes {
+  draw, finish, hand_over, leave, plan_json, plan_mural, refusal, sign_up, stored_bytes, with_key,
+  with_server,
+}
 
 test "planning a mural deals its first wave, around a door" with scenarios {
   with_server(() => {
@@ -57,6 +60,39 @@ test "only its organizer can delete a mural" with scenarios {
     expect bo.delete(mural).text_at("error") == "not_organizer"
     expect ann.delete(mural).status() == 204
     expect bo.get(mural).status() == 404
+  })
+}
+
+test "a stand-in can't delete another member's work, until that member has left" with scenarios {
+  with_server(() => {
+    (di, ann, bo) = (sign_up("di"), sign_up("ann"), sign_up("bo"))
+    mural = plan_mural(di, samples.wide_plan(2, 1), ["ann", "bo"])
+    finish(ann, mural, 0)
+    finish(bo, mural, 1)
+    leave(di)
+    for artist in [bo, ann] { expect refusal(artist.delete(mural)) == "403 others_work" }
+
+    expect bo.post("{mural}/unveiling", "").status() == 200
+    picture = ann.get("{mural}/picture")
+    for artist in [bo, ann] { expect refusal(artist.delete(mural)) == "403 others_work" }
+    expect picture.status() == 200 and ann.get("{mural}/picture").body == picture.body
+
+    leave(ann)
+    expect bo.delete(mural).status() == 204 and bo.get(mural).status() == 404
+  })
+}
+
+test "nor can someone who's handed a panel, but a stand-in may delete their own work"
+    with scenarios {
+  with_server(() => {
+    (di, ann, bo, cy) = (sign_up("di"), sign_up("ann"), sign_up("bo"), sign_up("cy"))
+    mural = plan_mural(di, samples.wide_plan(2, 1), ["ann", "bo"])
+    finish(ann, mural, 0)
+    leave(di)
+    expect refusal(bo.delete(mural)) == "403 others_work"
+    expect hand_over(bo, mural, 1, "cy").status() == 204
+    expect refusal(cy.delete(mural)) == "403 others_work"
+    expect ann.delete(mural).status() == 204
   })
 }
 

@@ -22,6 +22,12 @@ pub fn plan(columns: Int, rows: Int, openings: List<Rect> = []) -> Plan {
   Plan { title: "River", organizer: "ann", wall, palette: colors() }
 }
 
+// A plan whose panels are 5 cells by 3. Each window covers the whole place at a column and a row.
+pub fn wide_plan(columns: Int, rows: Int, windows: [(Int, Int)] = []) -> Plan {
+  openings = windows.map(((column, row)) => Rect { x: 5 * column, y: 3 * row, width: 5, height: 3 })
+  Plan { ..plan(2, 1), wall: Wall { columns, rows, panel_width: 5, panel_height: 3, openings } }
+}
+
 // README.md's first mural, with a third color that nobody uses.
 pub fn river() -> Plan {
   door = Rect { x: 8, y: 1, width: 1, height: 2 }

@@ -39,6 +39,17 @@ pub fn draw(artist: TestClient, mural: Str, number: Int, rows: Str) -> Reply {
   artist.put("{mural}/panels/{number}", body)
 }
 
+// Finishes a panel by sending back its sketch.
+pub fn finish(artist: TestClient, mural: Str, number: Int) {
+  panel = "{mural}/panels/{number}"
+  expect artist.put(panel, "\{\"rows\":{artist.get(panel).json_at("rows")}}").status() == 204
+}
+
+pub fn leave(member: TestClient) { expect member.delete("/me").status() == 204 }
+
+// The reply's status and its error code, as in "409 not_unveiled".
+pub fn refusal(reply: Reply) -> Text { "{reply.status()} {reply.text_at("error")}" }
+
 // The status of each panel, separated by spaces.
 pub fn statuses(member: TestClient, mural: Str) -> Text {
   reply = member.get(mural)
