@@ -110,6 +110,18 @@ pub State is saved_state.Stored {
     )
     proved require kept_is_organized
 
+    // By the rules above and below, a finished panel and its drawing only go with their mural.
+    work_is_spared = murals.all_changes(before.murals, (_, was, now) => match (was, now) {
+      (some(mural), none) => may_destroy_work(mural, tx.user_id, tx.members)
+      else => true
+    })
+
+    kept_work_is_spared = tx.keeps_rule(
+      "only the organizer deletes the finished panel of another member who still has an account",
+      work_is_spared,
+    )
+    proved require kept_work_is_spared
+
     drawings_are_fair = drawings.all_changes(before.drawings, (id, number, change) => match change {
       :added => before.murals.get(id)?.panels.get(number) is some(panel)
         and panel.status is :open
@@ -193,11 +205,17 @@ fn leaves_organizing_alone(before: Mural, after: Mural) -> Bool {
   }
 }
 
-// These two don't call access.stet or `Mural.crew`, or a slip there would change the rule too.
+// These don't call access.stet or `Mural.crew`, or a slip there would change the rule too.
 fn may_organize(mural: Mural, user_id: Str, people: Members) -> Bool {
   organizer = mural.plan.organizer
   user_id == organizer
     or (people.get(organizer) is none and mural.panels.any(panel => panel.artist == user_id))
+}
+
+fn may_destroy_work(mural: Mural, user_id: Str, people: Members) -> Bool {
+  user_id == mural.plan.organizer or mural.panels.all(panel => {
+    panel.status is not :finished or panel.artist == user_id or people.get(panel.artist) is none
+  })
 }
 
 fn is_abandoned(mural: Mural, people: Members) -> Bool {

@@ -159,6 +159,24 @@ test "only an artist stands in for an organizer who has left" {
   expect is_organizing_allowed(caller, deed, has_ann_left: true) == (caller is :artist)
 }
 
+test "only the organizer deletes the finished panel of another member who has an account" {
+  (is_organizer, is_drawn, has_cy_left) = (each(true, false), each(true, false), each(true, false))
+  var tx = saved_state.fake_tx("", Moment.epoch())
+  bo = add_member(edit tx, "bo")
+  cy: Text = if has_cy_left { "cy" } else { add_member(edit tx, "cy") }
+  organizer: Text = if is_organizer { bo } else { "ann" }
+  var before = State {}
+  before.murals.put("0", Mural(Plan { ..samples.plan(2, 1), organizer }, [bo, cy]))
+  finish(edit before, bo, 0)
+  if is_drawn { finish(edit before, cy, 1) }
+
+  var after = copy before
+  after.remove_mural("0")
+  saved_state.act_as(edit tx, bo)
+  saved_state.run_rules(before, after, edit tx)
+  expect (tx.broken_rule is none) == (is_organizer or not is_drawn or has_cy_left)
+}
+
 test "an unveiled mural stays unveiled" {
   var veiled = State {}
   add_mural(edit veiled, "ann", 0)
