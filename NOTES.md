@@ -20,6 +20,7 @@
 14. Before the unveiling, nothing about supplies or the order tells anyone anything about a drawing.
 15. Once the wall is unveiled, its picture is the unveiled design, cell for cell.
 16. In the wall's picture, every paintable cell is in exactly one rectangle, and no door or window is in any.
+17. Nobody but the organizer can delete the finished panel of another member who still has an account.
 
 ## Other rules
 - The collective is everyone with an account. An organizer may name any member as an artist, without an invitation.
@@ -42,7 +43,7 @@
 - Panels that meet only at a corner aren't neighbors, and see nothing of each other.
 - A panel can't be handed to someone who has one of its neighbors, but it can to someone who already has one open. An artist who's left with no panel leaves the crew.
 - Deleting an account takes the password, from ten minutes after logging in. That member's drawings stay, with null for their name, and their unfinished panels wait to be handed over.
-- Once the organizer's account is gone, any of the crew may do what the organizer could. A mural is deleted with the last account in its crew.
+- Once the organizer's account is gone, any of the crew may do what the organizer could. But a stand-in's delete gets 403 `others_work` while another member who still has an account has a finished panel, whether or not the wall is unveiled. A mural is deleted with the last account in its crew.
 - A member's name can't have an @.
 - A wall has up to 32 columns and 32 rows of panels, 262,144 cells and 100 openings, which may overlap. A panel's sides are 3 to 64 cells.
 - In a new plan, a strip is 1 deep, as it is if the plan doesn't say, or at most an eighth of the panel's shorter side. Doors and windows don't count. A deeper one gets 400 `strip_too_deep`, unless the plan has another refusal, as one does whose strips are over 8 deep or would meet.

@@ -79,7 +79,7 @@ Each artist paints the panels that they finished, from their own pot of each col
 
 ## Routes
 
-A mural's *crew* is its organizer and its artists. Anyone else gets 404 for it.
+A mural's *crew* is its organizer and its artists. Anyone else gets 404 for it. Once the organizer's account is gone, any artist may *stand in* for them.
 
 | Route | Who | What it does |
 |-|-|-|
@@ -89,7 +89,7 @@ A mural's *crew* is its organizer and its artists. Anyone else gets 404 for it.
 | `POST /murals` | a member | Plans a mural, and deals its first wave |
 | `GET /murals?limit=&from=` | a member | Lists their murals and their open panels. Pass a page's `next` as `from` |
 | `GET /murals/:id` | the crew | The plan, the wave, and each panel's artist and status: `waiting`, `open` or `finished` |
-| `DELETE /murals/:id` | the organizer | Deletes the mural, its drawings and its supplies |
+| `DELETE /murals/:id` | the organizer | Deletes the mural, its drawings and its supplies. A stand-in gets 403 `others_work` while another member who still has an account has a finished panel |
 | `GET /murals/:id/panels/:number` | its artist | Their drawing or a sketch to start from, and the `strips` around it |
 | `PUT /murals/:id/panels/:number` | its artist | Takes the drawing's `rows`, and finishes the panel for good |
 | `PUT /murals/:id/panels/:number/artist` | the organizer | Hands an unfinished panel to the member with this `name` |
@@ -118,6 +118,7 @@ The proofs trust the library's sign-in and store, and they share these gaps, whi
 - A plan, the places of its panels and a finished panel never change. A drawing is saved once, by its panel's artist, and is only deleted with its mural.
 - In a new mural whose strips are deeper than 1, more than half of each panel's cells, counting doors and windows, lie in no strip (src/hiding.stet). That the limit is exactly an eighth, and that other refusals come first, is only tested.
 - Only the organizer unveils a mural, hands over its panels, sets its supplies or deletes it. Once their account is gone, only its artists can. The server itself only deletes a mural when the whole crew's accounts are gone. That the organizer and their stand-ins are let through is only tested.
+- Nobody but the organizer deletes the finished panel of another member who still has an account.
 - Supplies are only saved for a mural that exists, and are deleted exactly when it is.
 - Clearing up after a deleted account removes fewer than ten murals in one change, since other writers wait for it. That they all go in the end is only tested.
 

@@ -37,6 +37,16 @@ pub fn Visit.permit_organizing(self, people: Members) {
   }
 }
 
+// A stand-in may only delete work that's their own, or whose artist's account is gone.
+pub fn Visit.permit_deleting(self, people: Members) {
+  @permit_organizing(people)
+  has_others_work = @mural.panels.any(panel => {
+    panel.status is :finished and panel.artist != @member_id and people.get(panel.artist) is not none
+  })
+
+  if has_others_work and @member_id != @mural.plan.organizer { fail Refusal.others_work.error() }
+}
+
 pub fn Visit.supplies(self, state: State) -> Supplies {
   state.supplies.get(@mural_id) else fail Refusal.no_supplies.error()
 }

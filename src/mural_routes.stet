@@ -117,7 +117,7 @@ fn show(caller: SignedIn<Text>, request: Request, id: Str) -> MuralReply {
 
 pub fn delete(caller: SignedIn<Text>, request: Request, id: Str) -> Response {
   database.write(request, caller, (state, tx) => {
-    access.visit(state, tx.user_id, id).permit_organizing(tx.members)
+    access.visit(state, tx.user_id, id).permit_deleting(tx.members)
     state.remove_mural(id)
     http.empty(204)
   })

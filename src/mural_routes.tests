@@ -1,3 +1,4 @@
+import tasks
 import server/scenarios { anonymous }
 import ./samples
 import ./scenes {
@@ -93,6 +94,32 @@ test "nor can someone who's handed a panel, but a stand-in may delete their own 
     expect hand_over(bo, mural, 1, "cy").status() == 204
     expect refusal(cy.delete(mural)) == "403 others_work"
     expect ann.delete(mural).status() == 204
+  })
+}
+
+test "an organizer may delete anyone's work" with scenarios {
+  with_server(() => {
+    (di, ann, _) = (sign_up("di"), sign_up("ann"), sign_up("bo"))
+    mural = plan_mural(di, samples.plan(2, 1), ["ann", "bo"])
+    finish(ann, mural, 0)
+    expect di.delete(mural).status() == 204
+  })
+}
+
+test "a drawing that races a stand-in's delete is either kept or never accepted" with scenarios {
+  with_server(() => {
+    (di, ann, bo) = (sign_up("di"), sign_up("ann"), sign_up("bo"))
+    mural = plan_mural(di, samples.plan(2, 1), ["ann", "bo"])
+    leave(di)
+    (drawn, deleted) = simulate(
+      only: [],
+      () => tasks.all(
+        () => draw(ann, mural, 0, "... rrr ...").status(),
+        () => bo.delete(mural).status(),
+      ),
+    )
+
+    expect (drawn, deleted, ann.get(mural).status()) is (204, 403, 200) | (404, 204, 404)
   })
 }
 

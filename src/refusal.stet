@@ -8,6 +8,7 @@ pub table Refusal    | status: u16 | message: Literal {
   too_many_artists   | 400         | "There are more artists than panels to draw."
   strip_too_deep     | 400         | "A strip may be 1 deep, or up to an eighth of a panel's shorter side."
   not_organizer      | 403         | "Only the mural's organizer may do that."
+  others_work        | 403         | "Another member has a finished panel in this mural."
   wrong_size         | 400         | "The drawing isn't the size of its panel."
   not_in_palette     | 400         | "This cell needs a symbol from the palette."
   paint_on_opening   | 400         | "This cell is a door or a window, so it has to be #."

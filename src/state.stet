@@ -57,6 +57,7 @@ const murals_per_batch = 4
 pub fn State.remove_member(edit self, edit tx: Tx, member_id: Str) -> Bool {
   // Other writers wait for a change, so it keeps to 10,000 rows. A mural has up to 1,026.
   claim State.remove_mural.calls.size * 1_026 <= 10_000
+  claim if (old self).is_valid() { @is_valid() }
 
   var abandoned = List<Text>()
   for row in @murals.all_with_key(it => it.crew, member_id) {
@@ -69,7 +70,12 @@ pub fn State.remove_member(edit self, edit tx: Tx, member_id: Str) -> Bool {
     if abandoned.size == murals_per_batch { break }
   }
 
-  for id in abandoned { @remove_mural(id) }
+  for id in abandoned {
+    invariant if (old self).is_valid() { @is_valid() }
+
+    @remove_mural(id)
+  }
+
   abandoned.size == murals_per_batch
 }
 
