@@ -1,7 +1,7 @@
-import server/scenarios { kill, start }
+import server/scenarios { Reply, TestClient, kill, start, wait }
 import ./geometry { Rect }
 import ./samples
-import ./scenes { draw, plan_mural, sign_up, with_server }
+import ./scenes { draw, finish, leave, plan_mural, refusal, sign_up, with_server }
 
 test "the wall stays hidden until it's finished and its organizer unveils it" with scenarios {
   with_server(() => {
@@ -42,5 +42,79 @@ test "the panels are joined around a door, with their shapes and paint" with sce
       == `[{"symbol":"r","cells":8,"panels":[0,1,2],"artists":["ann","bo"],"runs":[`
         + `{"x":1,"y":1,"length":4},{"x":4,"y":2,"length":1},`
         + `{"x":4,"y":3,"length":1},{"x":4,"y":4,"length":2}]}]`
+  })
+}
+
+fn unveil_as(member: TestClient, mural: Str) -> Reply { member.post("{mural}/unveiling", "") }
+
+// The names in a 202, as JSON.
+fn awaited(reply: Reply) -> Text {
+  expect reply.status() == 202 and reply.body == "\{\"waiting_for\":{reply.json_at("waiting_for")}}"
+  reply.json_at("waiting_for")
+}
+
+// A finished wall, with a panel for each of the artists.
+fn finished_wall(organizer: TestClient, artists: [TestClient]) -> Text {
+  names = artists.map(artist => copy artist.name)
+  mural = plan_mural(organizer, samples.wide_plan(3, 1), names)
+  for number in [0, 2, 1] { finish(artists[number], mural, number) }
+  mural
+}
+
+test "the artists unveil a finished wall by all asking" with scenarios {
+  with_server(() => {
+    (di, ann, bo, cy) = (sign_up("di"), sign_up("ann"), sign_up("bo"), sign_up("cy"))
+    mural = plan_mural(di, samples.wide_plan(3, 1), ["ann", "bo", "cy"])
+    finish(ann, mural, 0)
+    finish(cy, mural, 2)
+    expect refusal(unveil_as(cy, mural)) == "403 not_organizer"
+
+    finish(bo, mural, 1)
+    for _ in 0..2 { expect awaited(unveil_as(bo, mural)) == `["ann","cy"]` }
+    kill()
+    start([])
+    expect awaited(unveil_as(ann, mural)) == `["cy"]`
+    expect refusal(ann.get("{mural}/unveiling")) == "409 not_unveiled"
+
+    unveiled = unveil_as(cy, mural)
+    expect unveiled.status() == 200 and unveiled.int_at("paintable_cells") == 45
+    again = unveil_as(bo, mural)
+    expect again.status() == 200 and again.body == unveiled.body
+    expect di.get("{mural}/unveiling").body == unveiled.body
+  })
+}
+
+test "a deleted account isn't waited for, but deleting it unveils nothing" with scenarios {
+  with_server(() => {
+    (di, ann, bo, cy) = (sign_up("di"), sign_up("ann"), sign_up("bo"), sign_up("cy"))
+    mural = finished_wall(di, [ann, bo, cy])
+    expect awaited(unveil_as(ann, mural)) == `["bo","cy"]`
+    expect awaited(unveil_as(bo, mural)) == `["cy"]`
+    leave(cy)
+    wait(1m)
+
+    // Nor is a newcomer who takes his name.
+    expect unveil_as(sign_up("cy"), mural).status() == 404
+    expect refusal(ann.get("{mural}/unveiling")) == "409 not_unveiled"
+    expect unveil_as(ann, mural).status() == 200
+  })
+}
+
+test "the organizer waits for nobody" with scenarios {
+  with_server(() => {
+    (di, ann, bo, cy) = (sign_up("di"), sign_up("ann"), sign_up("bo"), sign_up("cy"))
+    mural = finished_wall(di, [ann, bo, cy])
+    expect awaited(unveil_as(ann, mural)) == `["bo","cy"]`
+    for member in [di, bo, ann] { expect unveil_as(member, mural).status() == 200 }
+  })
+}
+
+test "nobody waits for an organizer who's also an artist" with scenarios {
+  with_server(() => {
+    (ann, bo) = (sign_up("ann"), sign_up("bo"))
+    mural = plan_mural(ann, samples.river(), ["ann", "bo"])
+    finish(ann, mural, 0)
+    finish(bo, mural, 1)
+    expect unveil_as(bo, mural).status() == 200
   })
 }
