@@ -118,3 +118,80 @@ test "nobody waits for an organizer who's also an artist" with scenarios {
     expect unveil_as(bo, mural).status() == 200
   })
 }
+
+type Who = di | ann | bo | cy | eve
+type Step = ask(Who) | leave(Who) | finish | restart
+
+// Who should be able to unveil a wall, from the requirements alone.
+data Model {
+  organizer: Who,
+  is_finished: Bool = false,
+  is_unveiled: Bool = false,
+  asked: List<Who> = [],
+  gone: List<Who> = [],
+}
+
+// In the order of their lowest panels. Cy has a second panel, which is the last to be drawn.
+const artists_in_order: List<Who> = [:cy, :ann, :bo]
+
+// Returns the status that the request should get, and the error or the names that go with it.
+fn Model.ask(edit self, who: Who) -> Text {
+  if who != @organizer and not artists_in_order.has(who) { return "404 not_found" }
+  acts_alone = who == @organizer or @gone.has(@organizer)
+  if not @is_finished {
+    return if acts_alone { "409 not_finished" } else { "403 not_organizer" }
+  }
+
+  @asked.push(who)
+  awaited = artists_in_order.filter(it => it != @organizer and not (@asked + @gone).has(it))
+  if acts_alone or awaited.is_empty() { @is_unveiled = true }
+  if @is_unveiled { "200" } else { "202 {json.encode(awaited.map(it => copy it.name))}" }
+}
+
+fn outcome(reply: Reply) -> Text {
+  match reply.status() {
+    200 => "200"
+    202 => "202 {awaited(reply)}"
+    else => refusal(reply)
+  }
+}
+
+test "whoever goes quiet or leaves, the other artists can unveil the wall, and only together" (
+  organizer: Who,
+  is_finished_first: Bool,
+  steps: List<Step>,
+) with scenarios {
+  with_server(() => {
+    members = Map.of(Who.all, who => (who, sign_up(who.name)))
+    names = artists_in_order.map(who => copy who.name)
+    mural = plan_mural(members[organizer], samples.plan(4, 1), names)
+    for number in [0, 2, 1] { finish(members[artists_in_order[number]], mural, number) }
+
+    var model = Model { organizer }
+    opening: List<Step> = if is_finished_first { [:finish] } else { [] }
+    closing: List<Step> = artists_in_order.filter(who => who != organizer).map(who => :ask(who))
+    for step in opening + steps + closing {
+      match step {
+        :ask(who) if not model.gone.has(who) =>
+          expect outcome(unveil_as(members[who], mural)) == model.ask(who)
+        :leave(who) if not model.gone.has(who) => {
+          leave(members[who])
+          model.gone.push(who)
+        }
+        :finish if not model.is_finished and not model.gone.has(:cy) => {
+          finish(members[:cy], mural, 3)
+          model.is_finished = true
+        }
+        :restart => {
+          kill()
+          start([])
+        }
+        else => continue
+      }
+
+      if artists_in_order.first_where(who => not model.gone.has(who)) is some(who) {
+        expect (members[who].get("{mural}/unveiling").status() == 200) == model.is_unveiled
+      }
+    }
+  })
+}
