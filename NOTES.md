@@ -11,7 +11,7 @@
 5. We are never stuck: while a panel is unfinished, one is open, and some drawing of it will be accepted.
 6. Nobody paints over a door or a window, or changes a panel that I have finished.
 7. Every paintable cell is in exactly one panel, and the unveiled design is what we drew.
-8. Only the organizer, or a stand-in once they're gone, unveils a mural, hands over a panel, sets its supplies or deletes it. An unveiled mural stays unveiled.
+8. Only the organizer, or a stand-in once they're gone, hands over a mural's panel, sets its supplies or deletes it.
 9. While a join code is set, nobody gets an account without it.
 10. In a newly planned mural whose strips are deeper than 1, more than half of every panel's cells lie in no strip.
 11. A mural that we've already begun goes on as it was planned.
@@ -21,6 +21,7 @@
 15. Once the wall is unveiled, its picture is the unveiled design, cell for cell.
 16. In the wall's picture, every paintable cell is in exactly one rectangle, and no door or window is in any.
 17. Nobody but the organizer can delete the finished panel of another member who still has an account.
+18. A wall is only unveiled once it's finished, and by its organizer, a stand-in, or all the other artists who still have accounts. An unveiled mural stays unveiled.
 
 ## Other rules
 - The collective is everyone with an account. An organizer may name any member as an artist, without an invitation.
@@ -34,7 +35,8 @@
 - No artist has two neighboring panels, so a mural needs at least two artists.
 - A shape is cells of one color, other than the background, that touch by a side or a corner.
 - The unveiling counts paint in cells, including the background's.
-- The organizer unveils the wall once every panel is finished, and until then sees no more of the drawings than any artist.
+- Until the unveiling, the organizer sees no more of the drawings than any artist.
+- An artist's ask to unveil can't be taken back, and never expires. Only the reply to an ask shows who hasn't asked.
 - An organizer may hand a panel to themselves, view its strips and hand it back, unless they have one of its neighbors.
 - Every panel gets its artist when the mural is planned, and each artist gets at least one. The organizer needn't be an artist.
 - A place in the grid that's all door or window gets no panel. A wall needs two panels that share an edge, and they count as sharing it even if a door covers it.

@@ -54,6 +54,14 @@ A drawing has a text for each row, with a palette symbol for each cell, or `#` f
 
 A strip may be 1 deep, or at most an eighth of the panel's shorter side, so one that's deeper than 1 leaves more than half of the panel's cells hidden. Doors and windows don't count in this. So a very small panel, or one whose middle is a window, may have most or all of its paint in its strips. A mural that was saved with deeper strips keeps them.
 
+## The unveiling
+
+Once every panel is finished, the organizer or a stand-in unveils the wall alone, with `POST /murals/:id/unveiling`. If the organizer has gone quiet, the artists can do it together. The same request from an artist counts as asking, and gets 202 with those who haven't asked yet, in the order of their lowest panels:
+
+    {"waiting_for": ["ann", "cy"]}
+
+The organizer and deleted accounts aren't waited for. A request that leaves nobody to wait for unveils the wall and gets 200, as do later ones from any of the crew. Asks are saved, and asking twice counts once. Deleting an account unveils nothing, so if the last one who was waited for leaves, someone has to ask again. On an unfinished wall, an artist's request gets 403 `not_organizer`, and doesn't count.
+
 ## The wall's picture
 
 The picture is an SVG with a unit for each cell, and a `rect` for each longest stretch of a row that has one `fill`. A color is its palette `hex`, a paintable cell with none to show is gray (`#cccccc`), and doors and windows are left empty.
@@ -93,7 +101,7 @@ A mural's *crew* is its organizer and its artists. Anyone else gets 404 for it. 
 | `GET /murals/:id/panels/:number` | its artist | Their drawing or a sketch to start from, and the `strips` around it |
 | `PUT /murals/:id/panels/:number` | its artist | Takes the drawing's `rows`, and finishes the panel for good |
 | `PUT /murals/:id/panels/:number/artist` | the organizer | Hands an unfinished panel to the member with this `name` |
-| `POST /murals/:id/unveiling` | the organizer | Unveils a finished wall, and returns its `rows`, `shapes` and `paint`. A shape is traced as `runs` of cells |
+| `POST /murals/:id/unveiling` | the organizer, or the artists together | Unveils a finished wall, and returns its `rows`, `shapes` and `paint`. A shape is traced as `runs` of cells. An artist who has to wait for others gets 202 |
 | `GET /murals/:id/unveiling` | the crew | The same reply, once it's unveiled |
 | `GET /murals/:id/picture` | the crew | As much of the wall as they may see, as `image/svg+xml` |
 | `PUT /murals/:id/supplies` | the organizer | Takes the supplies, before or after the unveiling, in place of any earlier ones |
@@ -117,7 +125,8 @@ The proofs trust the library's sign-in and store, and they share these gaps, whi
 - Every paintable cell is in exactly one panel. A panel has a drawing exactly when it's finished, with a palette color in each paintable cell and none on a door or a window. The proofs below rely on both of these, and neither is checked again when the data is loaded.
 - A plan, the places of its panels and a finished panel never change. A drawing is saved once, by its panel's artist, and is only deleted with its mural.
 - In a new mural whose strips are deeper than 1, more than half of each panel's cells, counting doors and windows, lie in no strip (src/hiding.stet). That the limit is exactly an eighth, and that other refusals come first, is only tested.
-- Only the organizer unveils a mural, hands over its panels, sets its supplies or deletes it. Once their account is gone, only its artists can. The server itself only deletes a mural when the whole crew's accounts are gone. That the organizer and their stand-ins are let through is only tested.
+- Only the organizer hands over a mural's panels, sets its supplies or deletes it. Once their account is gone, only its artists can. The server itself only deletes a mural when the whole crew's accounts are gone. That the organizer and their stand-ins are let through is only tested.
+- A wall is only unveiled by its organizer, by a stand-in, or by an artist once all the others who have accounts have asked, leaving out the organizer. Nobody asks for someone else or before the wall is finished, and no ask is lost.
 - Nobody but the organizer deletes the finished panel of another member who still has an account.
 - Supplies are only saved for a mural that exists, and are deleted exactly when it is.
 - Clearing up after a deleted account removes fewer than ten murals in one change, since other writers wait for it. That they all go in the end is only tested.
@@ -133,6 +142,7 @@ The proofs trust the library's sign-in and store, and they share these gaps, whi
 - An open panel's drawing passes its checks exactly when it's the panel's size, has a palette symbol in each paintable cell and `#` in the rest, and continues its finished neighbors' lines.
 - So a line that's drawn to the edge of an unfinished neighbor goes on, unless it meets a door or a window, or another line takes the corner. A line that's drawn to the edge of a finished neighbor isn't checked, and may end there.
 - The sketch that an open panel's artist is shown is accepted if they send it back, and an unveiled wall is sent to all of its crew (src/progress.stet).
+- An artist's request to unveil a finished wall either unveils it, or is saved while another artist who has an account, and isn't the organizer, has yet to ask (src/progress.stet). The names in `waiting_for` and their order are only tested, as is that deleting an account unveils nothing.
 - Each cell of the unveiled design has the symbol that its artist sent. Joining the drawings never panics, so none is found missing.
 - Each color's count in the unveiling is its number of cells in the design, and the counts add up to the number of paintable cells.
 

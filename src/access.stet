@@ -30,18 +30,55 @@ pub fn visit(state: State, member_id: Str, mural_id: Str) -> Visit {
 }
 
 // Once the organizer has deleted their account, any of the crew may stand in for them.
+fn Visit.may_organize(self, people: Members) -> Bool {
+  @member_id == @mural.plan.organizer or people.get(@mural.plan.organizer) is none
+}
+
 pub fn Visit.permit_organizing(self, people: Members) {
-  organizer = @mural.plan.organizer
-  if @member_id != organizer and people.get(organizer) is not none {
-    fail Refusal.not_organizer.error()
+  if not @may_organize(people) { fail Refusal.not_organizer.error() }
+}
+
+// The names of the artists who still have to ask before the caller may unveil the wall, in the
+// order of their lowest panels. Until it's finished, an artist can't even ask.
+pub fn Visit.unveiling_waits_for(self, people: Members) -> List<Text> {
+  claim succeeds == (@mural.is_finished() or @may_organize(people))
+  claim if succeeds {
+    result.is_empty()
+      == (@mural.is_unveiled or @may_organize(people) or every panel in @mural.panels {
+        not @needs_ask_from(panel.artist) or people.get(panel.artist) is none
+      })
   }
+
+  if not @mural.is_finished() { @permit_organizing(people) }
+  if @mural.is_unveiled or @may_organize(people) { return [] }
+
+  var names = List<Text>()
+  for number, panel in @mural.panels {
+    invariant names.is_empty() == every done in @mural.panels[..number] {
+      not @needs_ask_from(done.artist) or people.get(done.artist) is none
+    }
+
+    if @needs_ask_from(panel.artist) and people.get(panel.artist) is some(artist) {
+      names.push_unique(artist.name)
+    }
+  }
+
+  names
+}
+
+fn Visit.needs_ask_from(self, artist: Str) -> Bool {
+  artist != @member_id
+    and artist != @mural.plan.organizer
+    and not @mural.asked_to_unveil.has(artist)
 }
 
 // A stand-in may only delete work that's their own, or whose artist's account is gone.
 pub fn Visit.permit_deleting(self, people: Members) {
   @permit_organizing(people)
   has_others_work = @mural.panels.any(panel => {
-    panel.status is :finished and panel.artist != @member_id and people.get(panel.artist) is not none
+    panel.status is :finished
+      and panel.artist != @member_id
+      and people.get(panel.artist) is not none
   })
 
   if has_others_work and @member_id != @mural.plan.organizer { fail Refusal.others_work.error() }

@@ -37,7 +37,6 @@ fn set_up_crew(name: Str) -> Customer {
     people: [organizer, artist],
     refused: [
       (artist, "DELETE /murals/:id"),
-      (artist, "POST /murals/:id/unveiling"),
       (artist, "PUT /murals/:id/panels/:number/artist"),
       (artist, "PUT /murals/:id/supplies"),
     ],

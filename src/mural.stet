@@ -16,6 +16,7 @@ pub type Mural {
   pub readonly panels: List<Panel>,  // A panel's number is its position here.
   pub readonly wave: Int,
   pub readonly is_unveiled: Bool = false,
+  pub readonly asked_to_unveil: List<Text> = [],  // The artists who asked, and then had to wait.
 }
   // Two panels that share an edge are never open at once.
   // allow(slow-guard): a wall has at most 1,024 panels.
@@ -100,12 +101,16 @@ pub fn Mural.hand_over(edit self, number: Int, artist: Str) {
   @panels[number].artist = artist
 }
 
+pub fn Mural.is_finished(self) -> Bool { @panels.all(panel => panel.status is :finished) }
+
+pub fn Mural.record_ask(edit self, artist: Str) { @asked_to_unveil.push_unique(artist) }
+
 pub fn Mural.unveil(edit self) {
   claim succeeds == (old @panels).all(panel => panel.status is :finished)
   claim if succeeds { @is_unveiled }
   claim @plan == old @plan and @panels == old @panels
 
-  if @panels.any(panel => panel.status is not :finished) { fail Refusal.not_finished.error() }
+  if not @is_finished() { fail Refusal.not_finished.error() }
   @is_unveiled = true
 }
 

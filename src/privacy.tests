@@ -142,7 +142,12 @@ test "a finished wall stays hidden until it's unveiled" {
       expect supply(olga, mural, samples.supplies()).status() == 204
       expect statuses(olga, mural) == "finished finished finished finished"
       expect hand_over(olga, mural, 0, "olga").text_at("error") == "already_finished"
-      crew.pry([bo, cy, dee])
+
+      // Ann hasn't asked, so asking tells the others nothing.
+      for artist in [bo, cy, dee] {
+        expect artist.post("{mural}/unveiling", "").status() == 202
+        expect hand_over(artist, mural, 0, artist.name).status() == 403
+      }
     },
     except: ["POST /murals/:id/unveiling"],  // Olga may send this, and it's meant to tell.
   )

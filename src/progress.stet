@@ -28,6 +28,24 @@ pub fn the_sketch_is_accepted(edit state: State, artist: Str, id: Str, number: I
   panel_routes.finish_panel(edit state, artist, id, number, sketch)
 }
 
+// A quiet organizer can't keep a finished wall hidden. Each artist's ask is saved, and the last of
+// them unveils it.
+pub fn the_artists_can_unveil(edit state: State, people: Members, artist: Str, id: Str) {
+  proved require state.murals.row(id) is some(mural)
+    and mural.panels.all(panel => panel.status is :finished)
+    and mural.panels.any(panel => panel.artist == artist)
+  claim succeeds
+  claim state.murals.row(id) is some(mural)
+    and (mural.is_unveiled
+      or (mural.asked_to_unveil.has(artist) and any panel in mural.panels {
+        panel.artist != mural.plan.organizer
+          and people.get(panel.artist) is not none
+          and not mural.asked_to_unveil.has(panel.artist)
+      }))
+
+  _ = unveiling_routes.ask_to_unveil(edit state, people, artist, id)
+}
+
 // Joining a wall never finds a drawing missing, or a paintable cell without a color.
 pub fn joining_never_panics(state: State, visit: Visit) -> Picture {
   proved require state.is_valid() and state.murals.row(visit.mural_id) == visit.mural

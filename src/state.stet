@@ -102,16 +102,41 @@ pub State is saved_state.Stored {
     kept_stays_unveiled = tx.keeps_rule("an unveiled mural stays unveiled", stays_unveiled)
     proved require kept_stays_unveiled
 
+    unveiling_is_agreed = murals.all_changes(before.murals, (_, was, now) => match (was, now) {
+      (some(mural), some(edited)) => mural.is_unveiled == edited.is_unveiled
+        or may_organize(mural, tx.user_id, tx.members)
+        or is_last_to_ask(mural, tx.user_id, tx.members)
+      else => true
+    })
+
+    kept_unveiling_is_agreed = tx.keeps_rule(
+      "only its organizer, a stand-in or all of its other artists unveil a mural",
+      unveiling_is_agreed,
+    )
+    proved require kept_unveiling_is_agreed
+
+    asks_are_true = murals.all_changes(before.murals, (_, was, now) => match (was, now) {
+      (none, some(mural)) => mural.asked_to_unveil.is_empty()
+      (some(mural), some(edited)) => adds_only_own_ask(mural, edited, tx.user_id)
+      else => true
+    })
+
+    kept_asks_are_true = tx.keeps_rule(
+      "an artist only asks for themselves, to unveil a finished wall, and no ask is lost",
+      asks_are_true,
+    )
+    proved require kept_asks_are_true
+
     is_organized = murals.all_changes(before.murals, (_, was, now) => match (was, now) {
       (none, _) => true
       (some(mural), some(edited)) =>
-        leaves_organizing_alone(mural, edited) or may_organize(mural, tx.user_id, tx.members)
+        keeps_artists(mural, edited) or may_organize(mural, tx.user_id, tx.members)
       (some(mural), none) =>
         may_organize(mural, tx.user_id, tx.members) or is_abandoned(mural, tx.members)
     })
 
     kept_is_organized = tx.keeps_rule(
-      "only its organizer or a stand-in unveils a mural, hands over its panels or deletes it",
+      "only its organizer or a stand-in hands over a mural's panels or deletes it",
       is_organized,
     )
     proved require kept_is_organized
@@ -205,8 +230,15 @@ fn keeps_finished_work(before: Mural, after: Mural) -> Bool {
     }
 }
 
-fn leaves_organizing_alone(before: Mural, after: Mural) -> Bool {
-  before.is_unveiled == after.is_unveiled and every number, panel in before.panels {
+fn adds_only_own_ask(before: Mural, after: Mural, user_id: Str) -> Bool {
+  after.asked_to_unveil == before.asked_to_unveil
+    or (before.panels.all(panel => panel.status is :finished)
+      and before.asked_to_unveil.all(id => after.asked_to_unveil.has(id))
+      and after.asked_to_unveil.all(id => id == user_id or before.asked_to_unveil.has(id)))
+}
+
+fn keeps_artists(before: Mural, after: Mural) -> Bool {
+  every number, panel in before.panels {
     after.panels.get(number) is some(now) and now.artist == panel.artist
   }
 }
@@ -216,6 +248,15 @@ fn may_organize(mural: Mural, user_id: Str, people: Members) -> Bool {
   organizer = mural.plan.organizer
   user_id == organizer
     or (people.get(organizer) is none and mural.panels.any(panel => panel.artist == user_id))
+}
+
+fn is_last_to_ask(mural: Mural, user_id: Str, people: Members) -> Bool {
+  mural.panels.any(panel => panel.artist == user_id) and mural.panels.all(panel => {
+    panel.artist == user_id
+      or panel.artist == mural.plan.organizer
+      or people.get(panel.artist) is none
+      or mural.asked_to_unveil.has(panel.artist)
+  })
 }
 
 fn may_destroy_work(mural: Mural, user_id: Str, people: Members) -> Bool {

@@ -149,7 +149,7 @@ fn add_member(edit tx: Tx, name: Str) -> Text {
   members.add_account(edit tx, name, members.no_password(), database).id
 }
 
-test "only its organizer unveils a mural, hands over a panel, sets its supplies or deletes it" {
+test "only its organizer unveils a mural alone, hands over a panel, sets its supplies or deletes it" {
   (caller, deed) = (each(Caller.all), each(Deed.all))
   expect is_organizing_allowed(caller, deed, has_ann_left: false) == (caller is :organizer)
 }
@@ -175,6 +175,41 @@ test "only the organizer deletes the finished panel of another member who has an
   saved_state.act_as(edit tx, bo)
   saved_state.run_rules(before, after, edit tx)
   expect (tx.broken_rule is none) == (is_organizer or not is_drawn or has_cy_left)
+}
+
+test "an artist only unveils a wall once the others who have accounts have asked" {
+  (has_cy_asked, has_cy_left, is_artist) = (each(true, false), each(true, false), each(true, false))
+  var tx = saved_state.fake_tx("", Moment.epoch())
+  (ann, bo) = (add_member(edit tx, "ann"), add_member(edit tx, "bo"))
+  cy: Text = if has_cy_left { "cy" } else { add_member(edit tx, "cy") }
+  var before = State {}
+  before.murals.put("0", Mural(Plan { ..samples.plan(3, 1), organizer: ann }, [ann, bo, cy]))
+  for (artist, number) in [(ann, 0), (cy, 2), (bo, 1)] { finish(edit before, artist, number) }
+  if has_cy_asked { before.edit_mural("0", mural => mural.record_ask(cy)) }
+  if not is_artist { before.edit_mural("0", mural => mural.record_ask(bo)) }
+
+  var after = copy before
+  after.edit_mural("0", mural => mural.unveil())
+  saved_state.act_as(edit tx, if is_artist { bo } else { "dee" })
+  saved_state.run_rules(before, after, edit tx)
+  expect (tx.broken_rule is none) == (is_artist and (has_cy_asked or has_cy_left))
+}
+
+test "an artist only asks for themselves, to unveil a finished wall, and no ask is lost" {
+  expect not is_allowed("bo", state => state.edit_mural("0", mural => mural.record_ask("bo")))
+  expect not is_allowed("ann", state => {
+    add_mural(edit state, "ann", 1)
+    state.edit_mural("1", mural => mural.record_ask("bo"))
+  })
+
+  var finished = State {}
+  add_mural(edit finished, "ann", 0)
+  finish(edit finished, "ann", 0)
+  finish(edit finished, "bo", 1)
+  var asked = copy finished
+  asked.edit_mural("0", mural => mural.record_ask("bo"))
+  expect allows(finished, asked, "bo") and not allows(finished, asked, "ann")
+  expect not allows(asked, finished, "bo")
 }
 
 test "an unveiled mural stays unveiled" {

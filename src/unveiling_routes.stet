@@ -1,6 +1,6 @@
 // The routes for unveiling a finished wall, and for looking at it afterward.
 import json { Json }
-import server/http { Request, SignedIn }
+import server/http { Accepted, Reply, Request, Response, SignedIn }
 import server/members { Members }
 import server/rules
 import server/verbs { Verbs }
@@ -36,15 +36,27 @@ pub data Unveiling is Json {
   paint: List<PaintReply>,
 }
 
+data Waiting is Json { waiting_for: List<Text> }
+
 // The reply is worked out after the change, so that other writers don't wait for a large wall.
-// Unveiling twice changes nothing, so a retry needs no idempotency key.
-fn unveil(caller: SignedIn<Text>, request: Request, id: Str) -> Unveiling {
-  database.change(rules.caller(caller), (state, tx) => {
-    access.visit(state, tx.user_id, id).permit_organizing(tx.members)
-    state.edit_mural(id, mural => mural.unveil())
+// Asking or unveiling twice counts once, so a retry needs no idempotency key.
+fn unveil(caller: SignedIn<Text>, request: Request, id: Str) -> Response {
+  waiting_for = database.change(rules.caller(caller), (state, tx) => {
+    ask_to_unveil(edit state, tx.members, tx.user_id, id)
   })
 
-  show(caller, request, id)
+  if not waiting_for.is_empty() { return Accepted(Waiting { waiting_for }).respond() }
+  http.json_of(200, show(caller, request, id))
+}
+
+// Returns the names of those who still have to ask. If there are none, the wall is now unveiled.
+pub fn ask_to_unveil(edit state: State, people: Members, member_id: Str, id: Str) -> List<Text> {
+  waiting_for = access.visit(state, member_id, id).unveiling_waits_for(people)
+  state.edit_mural(id, mural => {
+    if waiting_for.is_empty() { mural.unveil() } else { mural.record_ask(member_id) }
+  })
+
+  waiting_for
 }
 
 pub fn show(caller: SignedIn<Text>, request: Request, id: Str) -> Unveiling {

@@ -1,4 +1,5 @@
-import server/scenarios { Reply, TestClient, kill, start, wait }
+import tasks
+import server/scenarios { TestClient, kill, start, wait }
 import ./geometry { Rect }
 import ./samples
 import ./scenes { draw, finish, leave, plan_mural, refusal, sign_up, with_server }
@@ -9,9 +10,9 @@ test "the wall stays hidden until it's finished and its organizer unveils it" wi
     mural = plan_mural(ann, samples.plan(2, 1), ["ann", "bo"])
     expect draw(ann, mural, 0, "... ... ...").status() == 204
     expect ann.post("{mural}/unveiling", "").text_at("error") == "not_finished"
+    expect bo.post("{mural}/unveiling", "").text_at("error") == "not_organizer"
 
     expect draw(bo, mural, 1, "... ... ...").status() == 204
-    expect bo.post("{mural}/unveiling", "").text_at("error") == "not_organizer"
     expect ann.get("{mural}/unveiling").text_at("error") == "not_unveiled"
     expect bo.get(mural).json_at("is_unveiled") == "false"
 
@@ -45,10 +46,12 @@ test "the panels are joined around a door, with their shapes and paint" with sce
   })
 }
 
-fn unveil_as(member: TestClient, mural: Str) -> Reply { member.post("{mural}/unveiling", "") }
+fn unveil_as(member: TestClient, mural: Str) -> scenarios.Reply {
+  member.post("{mural}/unveiling", "")
+}
 
 // The names in a 202, as JSON.
-fn awaited(reply: Reply) -> Text {
+fn awaited(reply: scenarios.Reply) -> Text {
   expect reply.status() == 202 and reply.body == "\{\"waiting_for\":{reply.json_at("waiting_for")}}"
   reply.json_at("waiting_for")
 }
@@ -119,6 +122,33 @@ test "nobody waits for an organizer who's also an artist" with scenarios {
   })
 }
 
+test "when the artists all ask at once, the last of them unveils the wall" with scenarios {
+  with_server(() => {
+    (di, ann, bo, cy) = (sign_up("di"), sign_up("ann"), sign_up("bo"), sign_up("cy"))
+    mural = finished_wall(di, [ann, bo, cy])
+    (first, second, third) = simulate(
+      only: [],
+      () => tasks.all(
+        () => unveil_as(ann, mural).status(),
+        () => unveil_as(bo, mural).status(),
+        () => unveil_as(cy, mural).status(),
+      ),
+    )
+
+    expect [first, second, third].sorted() == [200, 202, 202]
+  })
+}
+
+test "an ask that was answered outlasts any fault" with scenarios {
+  with_server(() => {
+    (di, ann, bo, cy) = (sign_up("di"), sign_up("ann"), sign_up("bo"), sign_up("cy"))
+    mural = finished_wall(di, [ann, bo, cy])
+    reply = simulate(() => unveil_as(bo, mural))
+    if reply.end is not :status(202) { expect awaited(unveil_as(bo, mural)) == `["ann","cy"]` }
+    expect awaited(unveil_as(ann, mural)) == `["cy"]`
+  })
+}
+
 type Who = di | ann | bo | cy | eve
 type Step = ask(Who) | leave(Who) | finish | restart
 
@@ -148,7 +178,7 @@ fn Model.ask(edit self, who: Who) -> Text {
   if @is_unveiled { "200" } else { "202 {json.encode(awaited.map(it => copy it.name))}" }
 }
 
-fn outcome(reply: Reply) -> Text {
+fn outcome(reply: scenarios.Reply) -> Text {
   match reply.status() {
     200 => "200"
     202 => "202 {awaited(reply)}"
