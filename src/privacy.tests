@@ -124,6 +124,10 @@ test "standing in for the organizer shows no more" {
     crew.draw_first(edit worlds, [bo, cy, dee], blue_within)
     expect olga.delete("/me").status() == 204
     wait(1m)
+    for stand_in in [bo, cy, dee] {
+      expect stand_in.delete(mural).text_at("error") == "others_work"
+    }
+
     expect hand_over(bo, mural, 2, "bo").status() == 204
     expect bo.get("{mural}/panels/2").int_at("strips.size") == 2
     crew.pry([log_in("bo"), cy, dee])
