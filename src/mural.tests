@@ -7,6 +7,25 @@ test "a new mural has its first wave open" {
   expect mural.panels.map(panel => panel.status) == [:open, :waiting, :open]
 }
 
+// How many panels each artist gets, from the fewest to the most.
+fn shares(columns: Int, rows: Int, windows: [(Int, Int)], artists: [Text]) -> List<Int> {
+  mural = Mural(samples.wide_plan(columns, rows, windows), artists)
+  artists.map(artist => Int(mural.panels_of(artist).size)).sorted()
+}
+
+test "two artists share a wall with windows as evenly as they can" {
+  artists: List<Text> = ["ann", "bo"]
+  expect shares(9, 1, [(3, 0), (5, 0), (7, 0)], artists) == [3, 3]
+  expect shares(7, 1, [(3, 0)], artists) == [3, 3]
+  expect shares(3, 3, [(0, 0), (2, 0), (0, 2), (2, 2)], artists) == [1, 4]
+}
+
+test "three artists share these walls with windows to within one panel" {
+  artists: List<Text> = ["ann", "bo", "cy"]
+  expect shares(3, 5, [(1, 0), (2, 4)], artists) == [4, 4, 5]
+  expect shares(11, 5, [(3, 0), (2, 2), (7, 3), (0, 4)], artists) == [17, 17, 17]
+}
+
 test "a mural needs two artists or more, and a panel for each" {
   expect Mural(samples.plan(2, 1), []) fails e and e.code == "too_few_artists"
   expect Mural(samples.plan(2, 1), ["ann"]) fails e and e.code == "too_few_artists"
