@@ -1,3 +1,5 @@
+import random
+
 // The slots of a wall that's drawn with an "o" for each panel and a space for each gap.
 fn slots_of(rows: [Str]) -> List<Slot> {
   var slots = List<Slot>()
@@ -44,17 +46,67 @@ test "a whole wall is shared almost evenly" {
   expect loads[count - 1] - loads[0] <= 1
 }
 
+// The least that two artists' shares of these slots can differ by. It tries every way to share
+// them, given the artists of the first few.
+fn least_difference(slots: [Slot], is_firsts: [Bool] = []) -> Int? {
+  slot = slots.get(is_firsts.size) else return (2 * is_firsts.count(it => it) - slots.size).abs()
+  var differences = List<Int>()
+  for is_first in [true, false] {
+    if any at, earlier in is_firsts { earlier == is_first and slots[at].touches(slot) } { continue }
+    if least_difference(slots, is_firsts + [is_first]) is some(found) { differences.push(found) }
+  }
+
+  differences.min()
+}
+
+fn expect_fair_shares(slots: [Slot], count: Size) {
+  panels = assign(slots, artists(count))
+  shares = artists(count).map(artist => panels.filter(panel => panel.artist == artist))
+  if count == 2 {
+    expect least_difference(slots) == (shares[0].size - shares[1].size).abs()
+  }
+
+  for more in shares {
+    for fewer in shares.filter(share => share.size + 2 <= more.size) {
+      // None of the busier artist's panels could be handed to the other.
+      expect more.all(panel => fewer.any(other => other.slot.touches(panel.slot)))
+    }
+  }
+}
+
+fn slots_around(gaps: [Bool], columns: Int) -> List<Slot> {
+  var slots = List<Slot>()
+  for at, is_gap in gaps {
+    if not is_gap { slots.push(Slot { column: at % columns, row: at / columns }) }
+  }
+
+  slots
+}
+
+test "every wall of twelve places is shared fairly, wherever its gaps are" {
+  (columns, count) = (each(3, 4, 6, 12), each(2..=4))
+  for pattern in 0..(1 << 12) {
+    expect_fair_shares(
+      slots_around(List.filled_by(12, at => (pattern >> at) % 2 == 1), columns),
+      count,
+    )
+  }
+}
+
 type ArtistCount = Int where 2 <= it <= 6
+
+test "larger walls are shared fairly too" (seed: u64, count: ArtistCount) {
+  var rng = random.new(seed)
+  (columns, rows, one_gap_in) = (1 + rng.below(10), 1 + rng.below(6), 2 + rng.below(8))
+  gaps = List.filled_by(columns * rows, _ => rng.below(one_gap_in) == 0)
+  expect_fair_shares(slots_around(gaps, columns), count)
+}
 
 test "whatever the gaps, everyone draws, and at most one panel in a wave" (
   gaps: [Bool; 20],
   count: ArtistCount,
 ) {
-  var slots = List<Slot>()
-  for at, is_gap in gaps {
-    if not is_gap { slots.push(Slot { column: at % 5, row: at / 5 }) }
-  }
-
+  slots = slots_around(gaps, columns: 5)
   panels = assign(slots, artists(count))
   if slots.size >= count and slots.any(a => slots.any(b => a.touches(b))) {
     expect Set.of(panels.map(panel => panel.artist)).size == count
