@@ -14,7 +14,7 @@
 8. Only the organizer, or a stand-in once they're gone, hands over a mural's panel, sets its supplies or deletes it.
 9. While a join code is set, nobody gets an account without it.
 10. In a newly planned mural whose strips are deeper than 1, more than half of every panel's cells lie in no strip.
-11. A mural that we've already begun goes on as it was planned.
+11. A mural that we've already begun goes on as it was planned, and keeps its shares.
 12. Nobody runs short: each pot covers its artist's work, and each color's stock and cans add up to exactly its pots and what's left.
 13. No cheaper mix of the listed cans would have been enough.
 14. Before the unveiling, nothing about supplies or the order tells anyone anything about a drawing.

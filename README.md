@@ -54,6 +54,14 @@ A drawing has a text for each row, with a palette symbol for each cell, or `#` f
 
 A strip may be 1 deep, or at most an eighth of the panel's shorter side, so one that's deeper than 1 leaves more than half of the panel's cells hidden. Doors and windows don't count in this. So a very small panel, or one whose middle is a window, may have most or all of its paint in its strips. A mural that was saved with deeper strips keeps them.
 
+## Shares of panels
+
+Every panel gets its artist when the mural is planned, and no artist has two panels that share an edge. Shares count panels, however much of one is a door or a window. On a wall with no openings, they're within one panel of each other. Places that are all door or window get no panel, and can leave the shares further apart:
+- **Two artists'** shares are as close as they can be. But the two have to alternate wherever panels touch, so a wall of 3 by 3 with windows at its corners can only be shared as 4 and 1.
+- **With three or more,** no two could bring their shares closer by trading between themselves. So nobody has at least two panels more than another who could be handed one of theirs. That's nearly always within one panel, but it can miss a better way that takes three artists to change at once, and so give 4, 3 and 2 where 3 each would do.
+
+Shares aren't evened out again after a hand-over, and a mural that was planned before these rules keeps its own.
+
 ## The unveiling
 
 Once every panel is finished, the organizer or a stand-in unveils the wall alone, with `POST /murals/:id/unveiling`. If the organizer has gone quiet, the artists can do it together. The same request from an artist counts as asking, and gets 202 with those who haven't asked yet, in the order of their lowest panels:
@@ -166,7 +174,8 @@ The proofs trust the library's sign-in and store, and they share these gaps, whi
 - Ties between mixes of cans, against a slow model that ranks every mix.
 - That the slowest order takes under two seconds (test/large_order.stet). It takes about 0.3 s alone, and longer if many share a core. That drawings don't wait for it was only measured by hand.
 - That the largest walls' pictures take under two seconds (test/large_picture.stet and test/run.stet). The slowest takes about 0.1 s. That drawings don't wait for it was only measured by hand.
-- Finding an artist for every panel, sharing panels evenly, and opening one panel for each artist in a wave.
+- How even the shares are, against a slow model that tries every way for two artists to share their panels, on every wall of twelve places and on larger random ones.
+- Finding an artist for every panel, and opening one panel for each artist in a wave.
 - Who may read a mural's plan, progress and supplies, and that no route mixes two crews' murals.
 - That no route at all tells what's beyond a strip, by playing a scene in two worlds. The scenes have strips 1 and 2 deep, a corner, hand-overs, a stand-in and a finished wall.
 - That a repeated plan makes one mural, and that the responses stored for idempotency keys are small and keep nothing of a mural but its id.

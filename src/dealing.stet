@@ -1,5 +1,6 @@
 // Who draws each panel, and when.
 import ./geometry { Slot }
+import ./trading
 
 pub type Status = waiting | open | finished
 pub data Panel { slot: Slot, artist: Text, status: Status = :waiting }
@@ -8,17 +9,22 @@ pub fn has_panel_beside(panels: [Panel], artist: Str, slot: Slot) -> Bool {
   panels.any(panel => panel.slot.touches(slot) and panel.artist == artist)
 }
 
+pub spec fn keeps_artists_apart(panels: [Panel]) -> Bool {
+  every a in panels {
+    every b in panels {
+      if a.slot.touches(b.slot) { a.artist != b.artist }
+    }
+  }
+}
+
 // Gives each slot to the least busy artist who has none of its neighbors, taking turns in a tie.
-// The slots come in reading order, so at most two of a slot's neighbors are taken before it.
+// The slots come in reading order, so at most two of a slot's neighbors are taken before it. Gaps
+// in the wall can leave the shares uneven, so the artists then trade.
 pub fn assign(slots: [Slot], artists: [Text]) -> List<Panel> {
   require artists.size >= 2
   claim result.size == slots.size
   claim every at, panel in result { panel.slot == slots[at] and panel.status is :waiting }
-  claim every a in result {
-    every b in result {
-      if a.slot.touches(b.slot) { a.artist != b.artist }
-    }
-  }
+  claim keeps_artists_apart(result)
 
   var panels = List<Panel>(), loads = List.filled(artists.size, 0), next_in_turn = 0
   for slot in slots {
@@ -39,6 +45,7 @@ pub fn assign(slots: [Slot], artists: [Text]) -> List<Panel> {
     panels.push(Panel { slot, artist: artists[least_busy] })
   }
 
+  trading.even_out(edit panels, artists)
   panels
 }
 

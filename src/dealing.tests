@@ -62,6 +62,7 @@ fn least_difference(slots: [Slot], is_firsts: [Bool] = []) -> Int? {
 fn expect_fair_shares(slots: [Slot], count: Size) {
   panels = assign(slots, artists(count))
   shares = artists(count).map(artist => panels.filter(panel => panel.artist == artist))
+  expect shares.sum(share => share.size) == slots.size
   if count == 2 {
     expect least_difference(slots) == (shares[0].size - shares[1].size).abs()
   }
@@ -70,6 +71,10 @@ fn expect_fair_shares(slots: [Slot], count: Size) {
     for fewer in shares.filter(share => share.size + 2 <= more.size) {
       // None of the busier artist's panels could be handed to the other.
       expect more.all(panel => fewer.any(other => other.slot.touches(panel.slot)))
+
+      // Nor could the two do better by trading several.
+      theirs = (more + fewer).map(panel => panel.slot).sorted_by(slot => (slot.row, slot.column))
+      expect least_difference(theirs) == more.size - fewer.size
     }
   }
 }

@@ -1,0 +1,106 @@
+// Evens out the artists' shares of a new wall, by trading panels between two of them at a time.
+//
+// Two artists' panels fall into patches, within which each is joined to the next by an edge. The
+// two alternate across a patch, so they can only trade by swapping all of it.
+import ./dealing { Panel, keeps_artists_apart }
+
+// Trades until no two artists could bring their shares any closer. That has to come, since each
+// trade lowers the sum of the shares' squares.
+pub fn even_out(edit panels: [Panel], artists: [Text]) {
+  proved require keeps_artists_apart(panels)
+  claim keeps_artists_apart(panels) and differ_only_in_artists(old panels, panels)
+
+  while trade_once(edit panels, artists) {}
+}
+
+fn trade_once(edit panels: [Panel], artists: [Text]) -> Bool {
+  proved require keeps_artists_apart(panels)
+  claim keeps_artists_apart(panels) and differ_only_in_artists(old panels, panels)
+
+  shares = artists.map(artist => panels.count(panel => panel.artist == artist))
+  for first, larger in shares {
+    for second, smaller in shares {
+      if larger - smaller >= 2 and trade(edit panels, artists[first], artists[second]) {
+        return true
+      }
+    }
+  }
+
+  false
+}
+
+// Brings two artists' shares as close as they can be. Returns false if they already were.
+fn trade(edit panels: [Panel], first: Str, second: Str) -> Bool {
+  proved require keeps_artists_apart(panels)
+  claim keeps_artists_apart(panels) and differ_only_in_artists(old panels, panels)
+
+  patches = patches_of(panels, first, second)
+  var leads = List.filled(panels.size, 0)
+  for at, panel in panels {
+    if panel.artist == first { leads[patches[at]] += 1 }
+    if panel.artist == second { leads[patches[at]] -= 1 }
+  }
+
+  swapped = Set.of(best_swaps(leads))
+  for at in 0..panels.size {
+    if is_either(panels[at], first, second) and swapped.has(patches[at]) {
+      panels[at].artist = if panels[at].artist == first { second } else { first }
+    }
+  }
+
+  not swapped.is_empty()
+}
+
+fn is_either(panel: Panel, first: Str, second: Str) -> Bool {
+  panel.artist == first or panel.artist == second
+}
+
+// Each panel's patch, which goes by the number of one of its panels.
+fn patches_of(panels: [Panel], first: Str, second: Str) -> List<Int> {
+  claim result.size == panels.size and every at, a in panels {
+    every other, b in panels {
+      if a.slot.touches(b.slot) and is_either(a, first, second) and is_either(b, first, second) {
+        result[at] == result[other]
+      }
+    }
+  }
+
+  var patches = List.filled_by(panels.size, at => Int(at))
+  for at, panel in panels {
+    if not is_either(panel, first, second) { continue }
+    for earlier, other in panels[..at] {
+      if panel.slot.touches(other.slot) and is_either(other, first, second) {
+        (absorbed, kept) = (patches[at], patches[earlier])
+        for edit patch in patches {
+          if patch == absorbed { patch = kept }
+        }
+      }
+    }
+  }
+
+  patches
+}
+
+// `leads` has how many more panels the first artist has than the second in each patch. Returns the
+// patches to swap so that the total comes nearest to 0, which is none if it can't come any nearer.
+fn best_swaps(leads: [Int]) -> List<Int> {
+  var nearest = leads.sum(), swaps_for = Map<Int, List<Int>>()
+  swaps_for[nearest] = []
+  for patch, lead in leads {
+    if nearest.abs() <= 1 { break }
+    if lead == 0 { continue }
+    for total in swaps_for.keys() {
+      after_swap = total - 2 * lead
+      if not swaps_for.has(after_swap) { swaps_for[after_swap] = swaps_for[total] + [patch] }
+      if after_swap.abs() < nearest.abs() { nearest = after_swap }
+    }
+  }
+
+  swaps_for[nearest]
+}
+
+spec fn differ_only_in_artists(before: [Panel], after: [Panel]) -> Bool {
+  after.size == before.size and every at, panel in after {
+    panel.slot == before[at].slot and panel.status == before[at].status
+  }
+}
