@@ -1,0 +1,79 @@
+// Backs up a finished mural and restores it, by running the commands that README.md shows.
+import exec
+import json { Json }
+import web
+import ./helpers/program
+
+const readme = embed "../README.md"
+
+const plan = `{"title": "River", "artists": ["ann", "bo"],`
+  + `"wall": {"columns": 2, "rows": 1, "panel_width": 5, "panel_height": 3},`
+  + `"palette": [{"symbol": ".", "name": "plaster", "hex": "#f4efe6"},`
+  + `{"symbol": "b", "name": "blue", "hex": "#00798c"}]}`
+
+const drawing = `{"rows": [".....", "bbbbb", "....."]}`
+const supplies = `{"cell_mm": 500, "coats": 2, "coverage": 8, "cans": [{"ml": 250, "price": 600}]}`
+
+data Mural is Json { id: Text }
+
+// The first block of commands under this heading.
+fn commands_under(heading: Str) -> Text {
+  section =
+    readme.utf8()?.cut_text("\n### {heading}\n").1 else panic("README.md has no such heading")
+  block = section.cut_text("```sh\n").1 else panic("README.md has no commands there")
+  block.cut_text("```").0
+}
+
+// Returns whether the commands succeeded.
+fn sh(commands: Str) -> Bool {
+  options = exec.Start { error: :inherit, overrides: exec.any_environment() }
+  exec.run(exec.any_shell("sh", commands), options, timeout: 30s).code() == 0
+}
+
+fn put(body: Str) -> web.Request { web.Request { method: "PUT", body: :json(body) } }
+
+// The design, the picture and the order, as each of the crew gets them.
+fn replies(id: Str) -> List<List<u8>> {
+  ["ann", "bo"].flat_map(name => {
+    member = program.log_in(name)
+    ["unveiling", "picture", "order"].map(page => member.get("/murals/{id}/{page}").body)
+  })
+}
+
+fn stop(server: exec.Child) {
+  if exec.stop(server, :term, 10s) is not :exited(0) { panic("the server didn't stop cleanly") }
+}
+
+fn main() {
+  (back_up, restore) = (commands_under("Backing up"), commands_under("Restoring"))
+  var server = program.start()
+  (ann, bo) = (program.sign_up("ann"), program.sign_up("bo"))
+  id = ann.post_json<Mural>("/murals", plan).id
+  _ = ann.request("/murals/{id}/panels/0", put(drawing))
+  _ = bo.request("/murals/{id}/panels/1", put(drawing))
+  _ = ann.post("/murals/{id}/unveiling", :empty)
+  _ = ann.request("/murals/{id}/supplies", put(supplies))
+  before = replies(id)
+  stop(server)
+  if not sh(back_up) { panic("the backup failed") }
+
+  // Neither the server nor a backup may take a missing or an empty folder for the data.
+  for loss in ["rm -r data", "mkdir data"] {
+    if not sh(loss) or not sh(`DATA_THERE=1 "$PROGRAM" 2>&1 | grep -q "^error: DATA_THERE"`) {
+      panic("the server didn't refuse to start without its data")
+    }
+
+    if sh(back_up) { panic("there's a backup of nothing") }
+  }
+
+  if not sh("rmdir data") { panic("the server left something in the empty folder") }
+
+  // The first restore has no folder. The second replaces data from which the mural was deleted.
+  for _ in 0..2 {
+    if not sh(restore) { panic("the restore failed") }
+    server = program.start([exec.EnvVar { name: "DATA_THERE", value: "1" }])
+    if replies(id) != before { panic("the restored mural isn't the same") }
+    _ = program.log_in("ann").request("/murals/{id}", web.Request { method: "DELETE" })
+    stop(server)
+  }
+}
