@@ -11,6 +11,56 @@ It listens on `HOST` and `PORT` (127.0.0.1:8080), and keeps its data in the fold
 
 **When you deploy it, set `JOIN_CODE`** to a code of at least 16 characters that can't be guessed, and pass it around the collective. Without one, anyone who can reach the service may join, and fill its memory with many accounts. Those who know the code are trusted not to make accounts in bulk. To end a code, restart with a new one, which leaves members and their sessions as they were.
 
+## Keeping the data safe
+
+**The service can't always tell that saved work is missing.** What it has accepted survives a crash or a kill, but only while its files are intact:
+- If the data folder is missing or empty, it logs a warning and starts with no members and no murals.
+- If its log in that folder is cut short after a kill or a crash, it may take that for an unfinished write. It then starts without the last changes, accepted drawings among them, and only logs that it removed incomplete lines. No setting detects this, and only a backup brings the work back.
+
+**Set `DATA_THERE=1` on every start but the very first,** which creates the data. The service then refuses to start if the data isn't there, as when `DATA` is mistyped or a disk isn't mounted.
+
+Run the commands below in the folder that you start the service from, with the same `DATA`. **Stop the service first,** with Ctrl-C or SIGTERM, and wait until it has exited. Afterward, start it with `DATA_THERE=1 tmp/main`.
+
+### Backing up
+
+This saves the data as a file in backups/, named for the time. It fails if there's no data.
+
+```sh
+(
+  set -e
+  umask 077
+  data=${DATA:-data}
+  ls "$data/state.0" >/dev/null
+  mkdir -p backups
+  tar -czf backups/unfinished -C "$data" .
+  sync
+  mv backups/unfinished "backups/$(date -u +%Y%m%dT%H%M%SZ).tar.gz"
+)
+```
+
+Copy the file to another machine, and keep the older ones too, in case work went missing before this one. Keep them private, since they hold the hidden drawings and the members' password hashes.
+
+### Restoring
+
+This restores the newest file in backups/. For an older one, set `backup` to its path. Any data that's still there is moved to a new folder in backups/.
+
+```sh
+(
+  set -e
+  umask 077
+  data=${DATA:-data}
+  backup=$(ls backups/*.tar.gz | tail -n 1)
+  tar -tzf "$backup" >/dev/null
+  replaced=$(mktemp -d backups/replaced.XXXXXX)
+  for file in "$data"/state.*; do if [ -e "$file" ]; then mv "$file" "$replaced"; fi; done
+  mkdir -p "$data"
+  tar -xzf "$backup" -C "$data"
+  sync
+)
+```
+
+Everything goes back to how it was at the backup. Later work is lost, and accounts, sessions and murals that were deleted since then come back.
+
 ## A first mural
 
 ```sh
@@ -180,4 +230,5 @@ The proofs trust the library's sign-in and store, and they share these gaps, whi
 - That no route at all tells what's beyond a strip, by playing a scene in two worlds. The scenes have strips 1 and 2 deep, a corner, hand-overs, a stand-in and a finished wall.
 - That a repeated plan makes one mural, and that the responses stored for idempotency keys are small and keep nothing of a mural but its id.
 - That data saved before the limit on strips still opens, and its mural can be pictured and finished, and its paint ordered (test/old_mural.stet).
+- That the commands above back up and restore a mural, and that `DATA_THERE=1` stops a start without data. test/backup.stet runs them as they're written here.
 - Requests that race, and surviving crashes and disk faults. test/run.stet paints the largest wall on the built server.
