@@ -32,6 +32,39 @@ test "the artists have to be different members" with scenarios {
   })
 }
 
+// A plan with this title, and this name for its second color.
+fn plan_with_names(title: Str, color: Str) -> Text {
+  var plan = Plan { ..samples.wide_plan(2, 1), title }
+  plan.palette[1].name = color
+  plan_json(plan, ["ann", "bo"])
+}
+
+test "a blank or unprintable title or color's name is refused" with scenarios {
+  with_server(() => {
+    (ann, _) = (sign_up("ann"), sign_up("bo"))
+    for name in ["   ", "a\nb", "\u{1b}[2J", "a\u{0}b", "\u{a0}"] {
+      for (plan, field) in [
+        (plan_with_names(name, "red"), "title"),
+        (plan_with_names("River", name), "palette[1].name"),
+      ] {
+        reply = ann.post("/murals", plan)
+        expect refusal(reply) == "400 bad_request" and reply.text_at("field") == field
+      }
+    }
+
+    expect ann.get("/murals").int_at("murals.size") == 0
+  })
+}
+
+test "other names come back as they were sent" with scenarios {
+  with_server(() => {
+    (ann, _) = (sign_up("ann"), sign_up("bo"))
+    reply = ann.post("/murals", plan_with_names("Río  2 ", "青"))
+    expect reply.status() == 201
+    expect reply.text_at("title") == "Río  2 " and reply.text_at("palette.1.name") == "青"
+  })
+}
+
 test "only its crew can find a mural" with scenarios {
   with_server(() => {
     (ann, bo, cy, dee) = (sign_up("ann"), sign_up("bo"), sign_up("cy"), sign_up("dee"))
