@@ -11,6 +11,12 @@ pub type Title = Text where 1 <= it.char_count() <= 200, "must have 1 to 200 cha
 
 pub data Plan { title: Title, organizer: Text, wall: Wall, palette: Palette }
 
+// Only a new plan's names have to meet this. It isn't in their types, since saved ones may not.
+pub fn is_legible(name: Str) -> Bool {
+  name.chars.any(char => not char.is_space())
+    and not name.chars.any(char => Int(char) is 0x00..=0x1f | 0x7f..=0x9f)
+}
+
 pub type Mural {
   pub readonly plan: Plan,
   pub readonly panels: List<Panel>,  // A panel's number is its position here.

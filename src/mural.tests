@@ -39,3 +39,16 @@ test "a mural needs panels that share an edge" {
   plan = each(samples.plan(1, 1), samples.plan(3, 1, [door]), samples.plan(3, 1, [glass]))
   expect Mural(plan, ["ann", "bo"]) fails e and e.code == "no_neighbors"
 }
+
+test "a legible name has something other than white space, and no control character" {
+  // Unicode's White_Space, less its control characters.
+  spaces = " \u{a0}\u{1680}\u{2000}\u{2001}\u{2002}\u{2003}\u{2004}\u{2005}\u{2006}\u{2007}\u{2008}"
+    + "\u{2009}\u{200a}\u{2028}\u{2029}\u{202f}\u{205f}\u{3000}"
+  expect not is_legible(spaces)
+  for code in 0..=0x10ffff {
+    char = Char.of(u32(code)) else continue
+    is_control = code < 32 or 127 <= code < 160
+    expect is_legible("a{char}") == not is_control and is_legible("{char}a") == not is_control
+    expect is_legible("{char}") == not (is_control or spaces.contains("{char}"))
+  }
+}

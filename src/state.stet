@@ -4,7 +4,7 @@ import server/saved_state { Tx }
 import server/store
 import ./drawings { Drawings }
 import ./hiding
-import ./mural { Mural }
+import ./mural { Mural, is_legible }
 import ./supplies { Supplies }
 
 pub data MuralIndexes { organizer: store.Index<Text>, crew: store.Index<Text> }
@@ -208,6 +208,16 @@ pub State is saved_state.Stored {
       strips_are_thin,
     )
     proved require kept_strips_are_thin
+
+    names_are_legible = murals.all_changes(before.murals, (_, was, now) => match (was, now) {
+      (none, some(mural)) =>
+        is_legible(mural.plan.title) and mural.plan.palette.all(paint => is_legible(paint.name))
+      else => true
+    })
+
+    kept_names_are_legible =
+      tx.keeps_rule("a new mural's title and colors' names can be read", names_are_legible)
+    proved require kept_names_are_legible
 
     tx.guard_rule(
       "a member organizes at most 100 murals",

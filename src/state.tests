@@ -108,6 +108,19 @@ test "a saved mural with deep strips can still be handed over and deleted" {
   expect allows(before, handed_over, "ann") and allows(before, deleted, "ann")
 }
 
+test "a new mural's names can be read, though a saved one's needn't be" {
+  (title, color) = (each("River", " "), each("blue", "a\nb"))
+  var plan = Plan { ..samples.plan(2, 1), title }
+  plan.palette[2].name = color
+  var planned = State {}
+  planned.murals.put("0", Mural(plan, ["ann", "bo"]))
+  expect allows(State {}, planned, "ann") == (title == "River" and color == "blue")
+
+  var drawn = copy planned
+  finish(edit drawn, "ann", 0)
+  expect allows(planned, drawn, "ann")
+}
+
 test "a member organizes at most 100 murals" {
   expect is_allowed("ann", state => for id in 1..100 { add_mural(edit state, "ann", id) })
   expect not is_allowed("ann", state => for id in 1..101 { add_mural(edit state, "ann", id) })
