@@ -51,6 +51,7 @@
 - In a new plan, a strip is 1 deep, as it is if the plan doesn't say, or at most an eighth of the panel's shorter side. Doors and windows don't count. A deeper one gets 400 `strip_too_deep`, unless the plan has another refusal, as one does whose strips are over 8 deep or would meet.
 - A mural that was saved with deeper strips keeps them.
 - A palette has 2 to 63 colors, each with its own letter, digit or dot. A title has up to 200 characters, and a color's name 60.
+- In a new plan, a title or a color's name that's all white space, by Unicode's White_Space, or has a control character (U+0000 to U+001F, or U+007F to U+009F), gets 400 `bad_request` at that field. That comes after a body that can't be read, and before any other refusal. Other names are kept as they were sent, and saved murals keep theirs.
 - A plan that's sent again with the same `idempotency-key` makes no second mural. Its reply shows the first as it is now, or is 404 if that has been deleted.
 - A member organizes at most 100 murals at a time.
 - Supplies may be sent before or after the unveiling, and replace any earlier ones whole. They're deleted with their mural.

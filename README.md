@@ -183,6 +183,7 @@ The proofs trust the library's sign-in and store, and they share these gaps, whi
 - Every paintable cell is in exactly one panel. A panel has a drawing exactly when it's finished, with a palette color in each paintable cell and none on a door or a window. The proofs below rely on both of these, and neither is checked again when the data is loaded.
 - A plan, the places of its panels and a finished panel never change. A drawing is saved once, by its panel's artist, and is only deleted with its mural.
 - In a new mural whose strips are deeper than 1, more than half of each panel's cells, counting doors and windows, lie in no strip (src/hiding.stet). That the limit is exactly an eighth, and that other refusals come first, is only tested.
+- A new mural's title and colors' names aren't all white space, and have no control character. Which characters those are is only tested, on every one.
 - Only the organizer hands over a mural's panels, sets its supplies or deletes it. Once their account is gone, only its artists can. The server itself only deletes a mural when the whole crew's accounts are gone. That the organizer and their stand-ins are let through is only tested.
 - A wall is only unveiled by its organizer, by a stand-in, or by an artist once all the others who have accounts have asked, leaving out the organizer. Nobody asks for someone else or before the wall is finished, and no ask is lost.
 - Nobody but the organizer deletes the finished panel of another member who still has an account.

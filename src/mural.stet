@@ -17,6 +17,16 @@ pub fn is_legible(name: Str) -> Bool {
     and not name.chars.any(char => Int(char) is 0x00..=0x1f | 0x7f..=0x9f)
 }
 
+pub fn Plan.check_names(self) {
+  claim succeeds == (is_legible(@title) and @palette.all(paint => is_legible(paint.name)))
+
+  refusal = error.bad_request("can't be all white space, or have a control character")
+  if not is_legible(@title) { fail error.with_field(refusal, "title") }
+  if @palette.find_where(paint => not is_legible(paint.name)) is some(at) {
+    fail error.with_field(refusal, "palette[{at}].name")
+  }
+}
+
 pub type Mural {
   pub readonly plan: Plan,
   pub readonly panels: List<Panel>,  // A panel's number is its position here.

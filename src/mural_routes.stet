@@ -66,11 +66,12 @@ data Planned is Json { id: Text }
 // So it's just the id, and the reply is worked out afterward.
 fn create(caller: SignedIn<Text>, request: Request, new: NewMural) -> Created<MuralReply> {
   response = database.write(request, caller, (state, tx) => {
+    plan = Plan { title: new.title, organizer: tx.user_id, wall: new.wall, palette: new.palette }
+    plan.check_names()
     artists = List.filled_by(new.artists.size, at => {
       accounts.member_id(tx.members, "artists[{at}]", new.artists[at])
     })
 
-    plan = Plan { title: new.title, organizer: tx.user_id, wall: new.wall, palette: new.palette }
     mural = Mural(plan, artists)
     if state.murals.count_by(it => it.organizer, tx.user_id) >= max_murals_each {
       fail error.conflict("You organize too many murals.")
