@@ -230,6 +230,6 @@ The proofs trust the library's sign-in and store, and they share these gaps, whi
 - Who may read a mural's plan, progress and supplies, and that no route mixes two crews' murals.
 - That no route at all tells what's beyond a strip, by playing a scene in two worlds. The scenes have strips 1 and 2 deep, a corner, hand-overs, a stand-in and a finished wall.
 - That a repeated plan makes one mural, and that the responses stored for idempotency keys are small and keep nothing of a mural but its id.
-- That data saved before the limit on strips still opens, and its mural can be pictured and finished, and its paint ordered (test/old_mural.stet).
+- That data saved before the limit on strips still opens, and its mural can be pictured and finished, and its paint ordered (test/old_mural.stet). So does a mural with a blank title and uneven shares, which keeps both (test/old_plan.stet).
 - That the commands above back up and restore a mural, and that `DATA_THERE=1` stops a start without data. test/backup.stet runs them as they're written here.
 - Requests that race, and surviving crashes and disk faults. test/run.stet paints the largest wall on the built server.
