@@ -1,7 +1,7 @@
 # Notes
 
 ## Open questions
-- Should the crew see more of the wall before the unveiling? The picture's ticket asks for "the wall as it stands, at any stage", but showing everyone's finished panels would break rule 2 and SPEC.md. So until the unveiling, each member's picture has only what they may already see, and the rest is gray. To show more, those rules would have to change first.
+- Should a title or a color's name be refused if it's only invisible characters that aren't white space, such as U+200B? The rule names white space and control characters, so for now it's accepted.
 
 ## Rules that must always hold
 1. Two panels that share an edge are never open for drawing at once.
