@@ -88,8 +88,10 @@ pub fn Svg.of(picture: Picture, plan: Plan) -> Svg {
   for y in 0..area.height {
     invariant are_true_to(stretches, picture, plan) and are_longest_and_in_order(stretches)
 
-    // The stretches cover the rows above, and don't reach this one.
+    // The stretches cover the rows above.
     invariant cover_up_to(stretches, plan.wall, 0, y)
+
+    // They don't reach this one.
     invariant every stretch in stretches { stretch.y < y }
 
     for x in 0..area.width {
