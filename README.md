@@ -102,6 +102,8 @@ curl -s $mural/order -H "$bo"
 
 A drawing has a text for each row, with a palette symbol for each cell, or `#` for a door or a window. The palette's first color is the background. Any other color on a finished neighbor's edge is a line, and the cell straight across must continue it. Panels are numbered from 0 in reading order, and `x` and `y` count cells from 0 at the wall's top left.
 
+The next wave is dealt when all of the open panels are finished. A later artist's line may end at a finished neighbor's edge. A shape is cells of one color, other than the background, that touch by a side or a corner. The unveiling counts paint in cells, including the background's.
+
 A strip may be 1 deep, or at most an eighth of the panel's shorter side, so one that's deeper than 1 leaves more than half of the panel's cells hidden. Doors and windows don't count in this. So a very small panel, or one whose middle is a window, may have most or all of its paint in its strips. A mural that was saved with deeper strips keeps them.
 
 ## Shares of panels
