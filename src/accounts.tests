@@ -1,6 +1,6 @@
 import server/scenarios { anonymous, becomes_true, day, kill, start, stored_rows, wait }
 import ./samples
-import ./scenes { draw, hand_over, plan_mural, sign_up, with_server }
+import ./scenes { draw, hand_over, plan_mural, refusal, sign_up, unveil_as, with_server }
 
 test "an old session needs the password to delete the account" with scenarios {
   with_server(() => {
@@ -16,7 +16,7 @@ test "a mural outlives its organizer, and goes with the last of its crew" with s
     (ann, bo, cy) = (sign_up("ann"), sign_up("bo"), sign_up("cy"))
     mural = plan_mural(ann, samples.plan(3, 1), ["ann", "bo"])
     expect draw(ann, mural, 0, "... rrr ...").status() == 204
-    expect ann.delete("/me").status() == 204
+    scenes.leave(ann)
     wait(1m)
 
     // Whoever takes her name gets nothing of hers.
@@ -26,12 +26,12 @@ test "a mural outlives its organizer, and goes with the last of its crew" with s
     expect hand_over(bo, mural, 2, "cy").status() == 204
     expect draw(bo, mural, 1, "... rrr ...").status() == 204
     expect draw(cy, mural, 2, "... rrr ...").status() == 204
-    expect cy.post("{mural}/unveiling", "").json_at("shapes.0.artists") == `[null,"bo","cy"]`
+    expect unveil_as(cy, mural).json_at("shapes.0.artists") == `[null,"bo","cy"]`
 
-    expect bo.delete("/me").status() == 204
+    scenes.leave(bo)
     wait(1m)
     expect cy.get("{mural}/unveiling").status() == 200 and stored_rows("murals").size == 1
-    expect cy.delete("/me").status() == 204
+    scenes.leave(cy)
     expect becomes_true(1m, () => stored_rows("murals").is_empty())
   })
 }
@@ -46,9 +46,9 @@ test "however many murals a crew leaves, they all go, and no other does" with sc
       expect draw(ann, mural, 0, "... rrr ...").status() == 204
     }
 
-    expect ann.delete("/me").status() == 204
+    scenes.leave(ann)
     wait(1m)
-    expect bo.delete("/me").status() == 204
+    scenes.leave(bo)
     kill()
     start([])
     wait(1m)
@@ -59,6 +59,6 @@ test "however many murals a crew leaves, they all go, and no other does" with sc
 test "an email address isn't a name, since it couldn't be named as an artist" with scenarios {
   with_server(() => {
     reply = anonymous().post("/join", `{"name":"cy@example.com","password":"a long password"}`)
-    expect reply.status() == 400 and reply.text_at("error") == "name_is_address"
+    expect refusal(reply) == "400 name_is_address"
   })
 }

@@ -4,7 +4,7 @@ import server/scenarios {
   run_command, start, stored_rows,
 }
 import ./main
-import ./scenes { log_in, sign_up, with_key, with_server }
+import ./scenes { log_in, refusal, sign_up, with_key, with_server }
 
 with scenarios
 
@@ -24,24 +24,21 @@ fn join(name: Str, sent: Str) -> Reply {
   anonymous().post("/join", join_json(name, json.quote(sent)))
 }
 
-fn is_turned_away(reply: Reply) -> Bool {
-  reply.status() == 403 and reply.text_at("error") == "wrong_join_code"
-}
-
 test "only the exact code makes an account" {
   with_join_code(() => {
     ann = join("ann", code)
     expect ann.status() == 201 and as_user("ann").with_login(ann).get("/murals").status() == 200
 
     before = stored_rows()
-    expect is_turned_away(anonymous().post("/join", login_json("bo")))
+    expect refusal(anonymous().post("/join", login_json("bo"))) == "403 wrong_join_code"
     for wrong in ["", "ochre-ladder-202", "ochre-ladder-20277", "OCHRE-LADDER-2027"] {
-      expect is_turned_away(join("bo", wrong))
+      expect refusal(join("bo", wrong)) == "403 wrong_join_code"
     }
 
-    expect is_turned_away(join("bo", " {code}")) and is_turned_away(join("bo", "{code}\n"))
+    expect refusal(join("bo", " {code}")) == "403 wrong_join_code"
+    expect refusal(join("bo", "{code}\n")) == "403 wrong_join_code"
     for not_text in ["null", "true", "2027", `["ochre-ladder-2027"]`] {
-      expect is_turned_away(anonymous().post("/join", join_json("bo", not_text)))
+      expect refusal(anonymous().post("/join", join_json("bo", not_text))) == "403 wrong_join_code"
     }
 
     expect stored_rows() == before
@@ -54,11 +51,12 @@ test "without the code, nobody learns whether a name is taken or allowed" {
     expect join("ann", code).status() == 201
     free = join("bo", "wrong")
     for name in ["ann", "cy@example.com", ""] {
-      expect is_turned_away(join(name, "wrong")) and join(name, "wrong").body == free.body
+      expect refusal(join(name, "wrong")) == "403 wrong_join_code"
+        and join(name, "wrong").body == free.body
     }
 
     again = join("ann", code)
-    expect again.status() == 409 and again.text_at("error") == "taken"
+    expect refusal(again) == "409 taken"
   })
 }
 
@@ -71,7 +69,7 @@ test "a new code ends the old one and keeps the members, and neither is logged o
     expect log_in("ann").get("/murals").status() == 200
 
     (refused, bo) = (join("bo", code), join("bo", new_code))
-    expect is_turned_away(refused) and bo.status() == 201
+    expect refusal(refused) == "403 wrong_join_code" and bo.status() == 201
     taken = join("bo", new_code)
     unreadable = anonymous().post("/join", join_json("cy", new_code))
     expect taken.status() == 409 and unreadable.status() == 400

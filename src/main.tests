@@ -8,7 +8,8 @@ import ./mural { Plan }
 import ./palette { Paint }
 import ./samples
 import ./scenes {
-  draw, hand_over, log_in, plan_mural, sign_up, statuses, supply, with_key, with_server,
+  draw, finish, hand_over, log_in, plan_mural, sign_up, statuses, supply, unveil_as, with_key,
+  with_server,
 }
 import ./supplies { ColorSupplies }
 import ./wall { Wall }
@@ -26,7 +27,7 @@ fn set_up_crew(name: Str) -> Customer {
   unveiled = plan_mural(organizer, plan, [organizer.name, artist.name])
   expect draw(organizer, unveiled, 0, "... rrr ...").status() == 204
   expect draw(artist, unveiled, 1, "... rrr ...").status() == 204
-  expect organizer.post("{unveiled}/unveiling", "").status() == 200
+  expect unveil_as(organizer, unveiled).status() == 200
   var supplies = samples.supplies()
   supplies.colors = [
     ColorSupplies { symbol: "r", cans: supplies.cans },
@@ -74,8 +75,8 @@ test "neither a neighbor nor the organizer can tell what's beyond the strip" wit
     expect draw(bo, mural, 1, "... ... ...").status() == 422
     expect hand_over(organizer, mural, 0, "olga").status() == 409
     expect hand_over(bo, mural, 0, "bo").status() == 403
-    expect organizer.post("{mural}/unveiling", "").status() == 409
-    expect bo.post("{mural}/unveiling", "").status() == 403
+    expect unveil_as(organizer, mural).status() == 409
+    expect unveil_as(bo, mural).status() == 403
   })
 }
 
@@ -90,13 +91,10 @@ test "whatever was sent with a key, nothing of a deleted mural is kept" (seed: u
     while statuses(ann, mural).words().list().find("open") is some(number) {
       artist = if ann.get(mural).text_at("panels.{number}.artist") == "ann" { ann } else { bo }
       expect hand_over(with_key(ann, "hand-{number}"), mural, number, artist.name).status() == 204
-
-      panel = "{mural}/panels/{number}"
-      sketch = "\{\"rows\":{artist.get(panel).json_at("rows")}}"
-      expect with_key(artist, "draw-{number}").put(panel, sketch).status() == 204
+      finish(with_key(artist, "draw-{number}"), mural, number)
     }
 
-    expect with_key(ann, "unveil").post("{mural}/unveiling", "").status() == 200
+    expect unveil_as(with_key(ann, "unveil"), mural).status() == 200
     expect supply(with_key(ann, "supply"), mural, samples.supplies()).status() == 204
     expect with_key(ann, "delete").delete(mural).status() == 204
     for row in stored_rows() {

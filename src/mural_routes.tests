@@ -2,8 +2,8 @@ import tasks
 import server/scenarios { anonymous }
 import ./samples
 import ./scenes {
-  draw, finish, hand_over, leave, plan_json, plan_mural, refusal, sign_up, stored_bytes, with_key,
-  with_server,
+  draw, finish, hand_over, leave, plan_json, plan_mural, refusal, sign_up, stored_bytes, unveil_as,
+  with_key, with_server,
 }
 
 test "planning a mural deals its first wave, around a door" with scenarios {
@@ -28,7 +28,7 @@ test "the artists have to be different members" with scenarios {
     expect unknown.status() == 400 and unknown.text_at("field") == "artists[1]"
 
     twice = ann.post("/murals", plan_json(samples.plan(2, 1), ["ann", "ANN"]))
-    expect twice.status() == 400 and twice.text_at("error") == "repeated_artist"
+    expect refusal(twice) == "400 repeated_artist"
   })
 }
 
@@ -91,7 +91,7 @@ test "only its organizer can delete a mural" with scenarios {
   with_server(() => {
     (ann, bo) = (sign_up("ann"), sign_up("bo"))
     mural = plan_mural(ann, samples.plan(2, 1), ["ann", "bo"])
-    expect bo.delete(mural).text_at("error") == "not_organizer"
+    expect refusal(bo.delete(mural)) == "403 not_organizer"
     expect ann.delete(mural).status() == 204
     expect bo.get(mural).status() == 404
   })
@@ -106,7 +106,7 @@ test "a stand-in can't delete another member's work, until that member has left"
     leave(di)
     for artist in [bo, ann] { expect refusal(artist.delete(mural)) == "403 others_work" }
 
-    expect bo.post("{mural}/unveiling", "").status() == 200
+    expect unveil_as(bo, mural).status() == 200
     picture = ann.get("{mural}/picture")
     for artist in [bo, ann] { expect refusal(artist.delete(mural)) == "403 others_work" }
     expect picture.status() == 200 and ann.get("{mural}/picture").body == picture.body
@@ -175,7 +175,7 @@ test "a repeated plan makes no second mural, and shows the first as it is now" w
     mural = "/murals/{again.text_at("id")}"
     expect again.status() == 201 and again.body == ann.get(mural).body
     if first.end is :status(201) { expect first.body == again.body }
-    expect retrier.post("/murals", plan.replace("River", "Sea")).text_at("error") == "key_reused"
+    expect refusal(retrier.post("/murals", plan.replace("River", "Sea"))) == "409 key_reused"
 
     expect draw(ann, mural, 0, "... ... ...").status() == 204
     expect retrier.post("/murals", plan).int_at("wave") == 2
@@ -200,7 +200,7 @@ test "a plan is refused if its strips would show nearly all of a panel" with sce
   with_server(() => {
     (ann, _) = (sign_up("ann"), sign_up("bo"))
     reply = ann.post("/murals", plan_with_strips(17, 17, 8, columns: 3, rows: 3))
-    expect reply.status() == 400 and reply.text_at("error") == "strip_too_deep"
+    expect refusal(reply) == "400 strip_too_deep"
     expect reply.text_at("field") == "wall.strip_depth"
     expect ann.get("/murals").int_at("murals.size") == 0
   })
@@ -217,7 +217,7 @@ test "a strip may be 1 deep, or an eighth of a panel's shorter side" with scenar
       (17, 17, 8),
     ] {
       reply = ann.post("/murals", plan_with_strips(width, height, depth))
-      expect reply.status() == 400 and reply.text_at("error") == "strip_too_deep"
+      expect refusal(reply) == "400 strip_too_deep"
       expect reply.text_at("field") == "wall.strip_depth"
     }
 
@@ -252,18 +252,18 @@ test "a plan with deep strips and another fault is refused for the other" with s
     (ann, _, _) = (sign_up("ann"), sign_up("bo"), sign_up("cy"))
     all_strips = plan_with_strips(3, 3, 1).replace(`"strip_depth":1`, `"strip_depth":2`)
     reply = ann.post("/murals", all_strips)
-    expect reply.status() == 400 and reply.text_at("error") == "bad_request"
+    expect refusal(reply) == "400 bad_request"
     expect reply.text_at("field") == "wall"
 
     deep = plan_with_strips(17, 17, 8)
     expect ann.post("/murals", deep.replace(`"bo"`, `"nobody"`)).text_at("field") == "artists[1]"
-    for (plan, refusal) in [
+    for (plan, code) in [
       (deep.replace(`,"bo"`, ""), "too_few_artists"),
       (deep.replace(`"bo"`, `"ann"`), "repeated_artist"),
       (deep.replace(`"bo"`, `"bo","cy"`), "too_many_artists"),
       (plan_with_strips(17, 17, 8, columns: 1), "no_neighbors"),
     ] {
-      expect ann.post("/murals", plan).text_at("error") == refusal
+      expect refusal(ann.post("/murals", plan)) == "400 {code}"
     }
   })
 }

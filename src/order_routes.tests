@@ -3,7 +3,9 @@ import tasks
 import server/scenarios { Reply, TestClient, kill, start, stored_rows, wait }
 import ./cans { Can, Cans }
 import ./samples
-import ./scenes { draw, hand_over, plan_mural, sign_up, supply, with_server }
+import ./scenes {
+  draw, hand_over, leave, plan_mural, refusal, sign_up, supply, unveil_as, with_server,
+}
 import ./supplies { ColorSupplies, Supplies }
 
 with scenarios
@@ -23,17 +25,13 @@ fn River.draw(self) {
 fn unveiled_river() -> River {
   river = plan_river()
   river.draw()
-  expect river.ann.post("{river.mural}/unveiling", "").status() == 200
+  expect unveil_as(river.ann, river.mural).status() == 200
   river
 }
 
 fn River.order_with(self, colors: List<ColorSupplies>, base_coats: Int = 0) -> Order {
   expect supply(@ann, @mural, Supplies { ..samples.supplies(), colors, base_coats }).status() == 204
   json.decode<Order>(@bo.get("{@mural}/order").body)
-}
-
-fn is_conflict(reply: Reply, code: Str) -> Bool {
-  reply.status() == 409 and reply.text_at("error") == code
 }
 
 // Each artist's pots, as in "688. 344b".
@@ -53,13 +51,13 @@ test "there's no order until the unveiling, with or without supplies" {
   with_server(() => {
     (river, cy) = (plan_river(), sign_up("cy"))
     River { mural, ann, bo } = river
-    expect is_conflict(bo.get("{mural}/order"), "not_unveiled")
+    expect refusal(bo.get("{mural}/order")) == "409 not_unveiled"
     expect supply(ann, mural, samples.supplies()).status() == 204
     river.draw()
-    expect [ann, bo].all(member => is_conflict(member.get("{mural}/order"), "not_unveiled"))
+    expect [ann, bo].all(member => refusal(member.get("{mural}/order")) == "409 not_unveiled")
     expect cy.get("{mural}/order").status() == 404
 
-    expect ann.post("{mural}/unveiling", "").status() == 200
+    expect unveil_as(ann, mural).status() == 200
     expect bo.get("{mural}/order").int_at("total_price") == 4000
     expect cy.get("{mural}/order").status() == 404
   })
@@ -68,7 +66,7 @@ test "there's no order until the unveiling, with or without supplies" {
 test "an unveiled mural's order waits for its supplies, and outlasts a restart" {
   with_server(() => {
     River { mural, ann, bo } = unveiled_river()
-    expect is_conflict(ann.get("{mural}/order"), "no_supplies")
+    expect refusal(ann.get("{mural}/order")) == "409 no_supplies"
     expect supply(ann, mural, samples.supplies()).status() == 204
 
     reply = ann.get("{mural}/order")
@@ -137,7 +135,7 @@ test "panels are painted by whoever finished them, even once their account is go
       expect draw(artist, mural, number, "... ... ...").status() == 204
     }
 
-    expect ann.post("{mural}/unveiling", "").status() == 200
+    expect unveil_as(ann, mural).status() == 200
     supplies = Supplies { cell_mm: 100, coats: 1, coverage: 8, cans: [Can { ml: 250, price: 600 }] }
     expect supply(ann, mural, supplies).status() == 204
     artists = `[{"name":"cy","panels":[0,2],"pots":[{"symbol":".","ml":23}]},`
@@ -146,7 +144,8 @@ test "panels are painted by whoever finished them, even once their account is go
     expect reply.json_at("artists") == artists
     expect reply.int_at("colors.0.needed_ml") == 35 and reply.int_at("colors.0.left_ml") == 215
 
-    expect ann.delete("/me").status() == 204 and cy.delete("/me").status() == 204
+    leave(ann)
+    leave(cy)
     wait(1m)
     expect bo.get("{mural}/order").json_at("artists") == artists.replace(`"cy"`, "null")
     expect supply(bo, mural, Supplies { ..supplies, coats: 0 }).status() == 204
@@ -159,9 +158,10 @@ test "two deleted accounts keep an entry each" {
     (ann, bo, olga) = (sign_up("ann"), sign_up("bo"), sign_up("olga"))
     river = River { mural: plan_mural(olga, samples.river(), ["ann", "bo"]), ann, bo }
     river.draw()
-    expect olga.post("{river.mural}/unveiling", "").status() == 200
+    expect unveil_as(olga, river.mural).status() == 200
     expect supply(olga, river.mural, samples.supplies()).status() == 204
-    expect ann.delete("/me").status() == 204 and bo.delete("/me").status() == 204
+    leave(ann)
+    leave(bo)
     wait(1m)
 
     reply = json.decode<Order>(olga.get("{river.mural}/order").body)

@@ -3,7 +3,9 @@ import tasks
 import server/scenarios
 import ./mural { Plan }
 import ./samples
-import ./scenes { draw, hand_over, plan_mural, sign_up, statuses, with_key, with_server }
+import ./scenes {
+  draw, hand_over, plan_mural, refusal, sign_up, statuses, unveil_as, with_key, with_server,
+}
 import ./wall { Wall }
 
 test "the next wave is dealt when the last open panel is finished" with scenarios {
@@ -12,8 +14,8 @@ test "the next wave is dealt when the last open panel is finished" with scenario
     mural = plan_mural(ann, samples.plan(3, 1), ["ann", "bo", "cy"])
     expect draw(ann, mural, 0, "... ... ...").status() == 204
     expect statuses(bo, mural) == "finished waiting open"
-    expect bo.get("{mural}/panels/1").text_at("error") == "not_dealt"
-    expect draw(bo, mural, 1, "... ... ...").text_at("error") == "not_dealt"
+    expect refusal(bo.get("{mural}/panels/1")) == "409 not_dealt"
+    expect refusal(draw(bo, mural, 1, "... ... ...")) == "409 not_dealt"
 
     expect draw(cy, mural, 2, "... ... ...").status() == 204
     expect statuses(bo, mural) == "finished open finished" and bo.get(mural).int_at("wave") == 2
@@ -73,7 +75,7 @@ test "a drawing that drops a line is refused, and its panel stays open" with sce
     expect draw(ann, mural, 0, "... rrr ...").status() == 204
 
     refused = draw(bo, mural, 1, "... .rr ...")
-    expect refused.status() == 422 and refused.text_at("error") == "line_not_continued"
+    expect refusal(refused) == "422 line_not_continued"
     expect refused.text_at("field") == "rows[1][0]"
     expect statuses(bo, mural) == "finished open"
     expect draw(bo, mural, 1, "... rr. ...").status() == 204
@@ -86,7 +88,7 @@ test "a line may end at a neighbor that's already finished" with scenarios {
     mural = plan_mural(ann, samples.plan(2, 1), ["ann", "bo"])
     expect draw(ann, mural, 0, "... ... ...").status() == 204
     expect draw(bo, mural, 1, "... rrr ...").status() == 204
-    expect ann.post("{mural}/unveiling", "").text_at("rows.1") == "...rrr"
+    expect unveil_as(ann, mural).text_at("rows.1") == "...rrr"
   })
 }
 
@@ -94,9 +96,9 @@ test "only its artist sees or draws a panel, and not even the organizer" with sc
   with_server(() => {
     (ann, bo) = (sign_up("ann"), sign_up("bo"))
     mural = plan_mural(ann, samples.plan(2, 1), ["bo", "ann"])
-    expect draw(ann, mural, 0, "... ... ...").text_at("error") == "not_your_panel"
+    expect refusal(draw(ann, mural, 0, "... ... ...")) == "403 not_your_panel"
     expect draw(bo, mural, 0, "... .r. ...").status() == 204
-    expect ann.get("{mural}/panels/0").text_at("error") == "not_your_panel"
+    expect refusal(ann.get("{mural}/panels/0")) == "403 not_your_panel"
     expect ["-1", "2", "one"].all(number => ann.get("{mural}/panels/{number}").status() == 404)
   })
 }
@@ -113,7 +115,7 @@ test "when artists finish together, each panel is drawn once and one wave is dea
 
     (winner, line) = if replies[0].status() == 204 { (0, "r..") } else { (1, "b..") }
     expect replies[winner].status() == 204 and replies[2].status() == 204
-    expect replies[1 - winner].text_at("error") == "already_finished"
+    expect refusal(replies[1 - winner]) == "409 already_finished"
     expect bo.get(mural).int_at("wave") == 2
     expect bo.get("{mural}/panels/1").text_at("rows.1") == line
   })
@@ -136,15 +138,15 @@ test "the organizer hands a panel to a newcomer, and its artist leaves the crew"
   with_server(() => {
     (ann, bo, cy) = (sign_up("ann"), sign_up("bo"), sign_up("cy"))
     mural = plan_mural(ann, samples.plan(2, 1), ["bo", "ann"])
-    expect hand_over(bo, mural, 0, "cy").text_at("error") == "not_organizer"
+    expect refusal(hand_over(bo, mural, 0, "cy")) == "403 not_organizer"
     expect hand_over(ann, mural, 0, "nobody").text_at("field") == "name"
-    expect hand_over(ann, mural, 0, "ann").text_at("error") == "has_neighbor"
+    expect refusal(hand_over(ann, mural, 0, "ann")) == "409 has_neighbor"
     expect hand_over(ann, mural, 2, "cy").status() == 404
     expect hand_over(ann, mural, 0, "cy").status() == 204
 
     expect bo.get(mural).status() == 404 and bo.get("/murals").int_at("murals.size") == 0
     expect draw(cy, mural, 0, "... ... ...").status() == 204
-    expect hand_over(ann, mural, 0, "bo").text_at("error") == "already_finished"
+    expect refusal(hand_over(ann, mural, 0, "bo")) == "409 already_finished"
   })
 }
 

@@ -4,7 +4,7 @@ import ./geometry { Rect }
 import ./mural { Plan }
 import ./palette { Paint }
 import ./samples
-import ./scenes { draw, hand_over, plan_mural, sign_up, with_server }
+import ./scenes { draw, hand_over, plan_mural, sign_up, unveil_as, with_server }
 
 with scenarios
 
@@ -84,7 +84,7 @@ test "a finished wall is only seen whole once it's unveiled, and that outlasts a
     expect cells(ann, mural) == "......???? ..bbbb??#? bb....??#?"
     expect cells(bo, mural) == "????...bbb ????bbb.#. ????....#."
 
-    expect ann.post("{mural}/unveiling", "").status() == 200
+    expect unveil_as(ann, mural).status() == 200
     whole = document("0 0 10 3", [
       (0, 0, 7, plaster),
       (7, 0, 3, blue),
@@ -129,7 +129,7 @@ test "two colors with one hex make one stretch, and a place with no panel is emp
     mural = plan_mural(ann, plan, ["ann", "bo"])
     expect draw(ann, mural, 0, "... .w. ...").status() == 204
     expect draw(bo, mural, 1, "... .w. ...").status() == 204
-    expect ann.post("{mural}/unveiling", "").status() == 200
+    expect unveil_as(ann, mural).status() == 200
     expect picture(bo, mural)
       == document("0 0 9 3", [(0, 0, 6, ivory), (0, 1, 6, ivory), (0, 2, 6, ivory)])
   })
@@ -165,7 +165,7 @@ test "a picture that's read as the wall is finished and unveiled shows one stage
       only: [],
       () => tasks.all(
         () => draw(bo, mural, 1, "rbb rbb rbb").status(),
-        () => ann.post("{mural}/unveiling", "").status(),
+        () => unveil_as(ann, mural).status(),
         () => cells(ann, mural),
       ),
     )

@@ -4,7 +4,10 @@ import server/scenarios { TestClient, anonymous, wait }
 import server/two_worlds
 import ./mural { Plan }
 import ./samples
-import ./scenes { draw, hand_over, log_in, plan_mural, sign_up, statuses, supply, with_server }
+import ./scenes {
+  draw, hand_over, leave, log_in, plan_mural, refusal, sign_up, statuses, supply, unveil_as,
+  with_server,
+}
 import ./wall { Wall }
 
 with scenarios
@@ -50,7 +53,7 @@ fn Crew.draw_first(self, edit worlds: two_worlds.Worlds, outsiders: [TestClient]
 // two_worlds can't make these up, since they never succeed here.
 fn Crew.pry(self, outsiders: [TestClient]) {
   for outsider in outsiders {
-    expect outsider.post("{@mural}/unveiling", "").status() >= 400
+    expect unveil_as(outsider, @mural).status() >= 400
     expect hand_over(outsider, @mural, 0, outsider.name).status() >= 400
   }
 }
@@ -108,7 +111,7 @@ test "an artist whose panel is taken away before its wave never sees its strips"
       () => draw(ann, mural, 0, red),
       () => draw(ann, mural, 0, blank),
     )
-    expect bo.get("{mural}/panels/1").text_at("error") == "not_dealt"
+    expect refusal(bo.get("{mural}/panels/1")) == "409 not_dealt"
     expect hand_over(olga, mural, 1, "cy").status() == 204
     expect draw(crew.dee, mural, 3, red).status() == 204
     expect bo.get("{mural}/panels/1").status() == 404
@@ -122,11 +125,9 @@ test "standing in for the organizer shows no more" {
     crew = gather_crew()
     Crew { mural, olga, bo, cy, dee, .. } = crew
     crew.draw_first(edit worlds, [bo, cy, dee], blue_within)
-    expect olga.delete("/me").status() == 204
+    leave(olga)
     wait(1m)
-    for stand_in in [bo, cy, dee] {
-      expect stand_in.delete(mural).text_at("error") == "others_work"
-    }
+    for stand_in in [bo, cy, dee] { expect refusal(stand_in.delete(mural)) == "403 others_work" }
 
     expect hand_over(bo, mural, 2, "bo").status() == 204
     expect bo.get("{mural}/panels/2").int_at("strips.size") == 2
@@ -145,11 +146,11 @@ test "a finished wall stays hidden until it's unveiled" {
       expect draw(bo, mural, 1, red).status() == 204 and draw(cy, mural, 2, red).status() == 204
       expect supply(olga, mural, samples.supplies()).status() == 204
       expect statuses(olga, mural) == "finished finished finished finished"
-      expect hand_over(olga, mural, 0, "olga").text_at("error") == "already_finished"
+      expect refusal(hand_over(olga, mural, 0, "olga")) == "409 already_finished"
 
       // Ann hasn't asked, so asking tells the others nothing.
       for artist in [bo, cy, dee] {
-        expect artist.post("{mural}/unveiling", "").status() == 202
+        expect unveil_as(artist, mural).status() == 202
         expect hand_over(artist, mural, 0, artist.name).status() == 403
       }
     },

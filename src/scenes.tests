@@ -45,6 +45,8 @@ pub fn finish(artist: TestClient, mural: Str, number: Int) {
   expect artist.put(panel, "\{\"rows\":{artist.get(panel).json_at("rows")}}").status() == 204
 }
 
+pub fn unveil_as(member: TestClient, mural: Str) -> Reply { member.post("{mural}/unveiling", "") }
+
 pub fn leave(member: TestClient) { expect member.delete("/me").status() == 204 }
 
 // The reply's status and its error code, as in "409 not_unveiled".

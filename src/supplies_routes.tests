@@ -3,7 +3,7 @@ import server/scenarios { becomes_true, kill, start, stored_rows, wait }
 import ./geometry { Rect }
 import ./mural { Plan }
 import ./samples
-import ./scenes { plan_mural, sign_up, supply, with_server }
+import ./scenes { leave, plan_mural, refusal, sign_up, supply, with_server }
 import ./wall { Wall }
 
 with scenarios
@@ -13,10 +13,10 @@ test "the organizer sets the supplies, and the crew reads them" {
     (ann, bo, cy) = (sign_up("ann"), sign_up("bo"), sign_up("cy"))
     mural = plan_mural(ann, samples.river(), ["ann", "bo"])
     missing = bo.get("{mural}/supplies")
-    expect missing.status() == 409 and missing.text_at("error") == "no_supplies"
+    expect refusal(missing) == "409 no_supplies"
 
     refused = supply(bo, mural, samples.supplies())
-    expect refused.status() == 403 and refused.text_at("error") == "not_organizer"
+    expect refusal(refused) == "403 not_organizer"
     expect supply(cy, mural, samples.supplies()).status() == 404
     expect bo.put("{mural}/supplies", "[]").status() == 403
     expect cy.put("{mural}/supplies", "[]").status() == 404
@@ -106,9 +106,9 @@ test "the paintable cells may measure 1,000 square meters, and no more" {
     for plan in [plan_of_width(26), plan_of_width(26, [Rect { ..door, width: 1 }; 2])] {
       mural = plan_mural(ann, plan, ["ann", "bo"])
       reply = supply(ann, mural, by_meters)
-      expect reply.status() == 400 and reply.text_at("error") == "wall_too_large"
+      expect refusal(reply) == "400 wall_too_large"
       expect reply.text_at("field") == "cell_mm"
-      expect ann.get("{mural}/supplies").text_at("error") == "no_supplies"
+      expect refusal(ann.get("{mural}/supplies")) == "409 no_supplies"
     }
   })
 }
@@ -121,10 +121,11 @@ test "supplies go when their mural is deleted, or the last of its crew leaves" {
       expect supply(ann, mural, samples.supplies()).status() == 204
     }
 
-    expect ann.delete(murals[0]).status() == 204 and ann.delete("/me").status() == 204
+    expect ann.delete(murals[0]).status() == 204
+    leave(ann)
     wait(1m)
     expect stored_rows("supplies").size == 1
-    expect bo.delete("/me").status() == 204
+    leave(bo)
     expect becomes_true(1m, () => stored_rows("supplies").is_empty())
   })
 }

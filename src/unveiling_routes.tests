@@ -2,26 +2,26 @@ import tasks
 import server/scenarios { TestClient, kill, start, wait }
 import ./geometry { Rect }
 import ./samples
-import ./scenes { draw, finish, leave, plan_mural, refusal, sign_up, with_server }
+import ./scenes { draw, finish, leave, plan_mural, refusal, sign_up, unveil_as, with_server }
 
 test "the wall stays hidden until it's finished and its organizer unveils it" with scenarios {
   with_server(() => {
     (ann, bo) = (sign_up("ann"), sign_up("bo"))
     mural = plan_mural(ann, samples.plan(2, 1), ["ann", "bo"])
     expect draw(ann, mural, 0, "... ... ...").status() == 204
-    expect ann.post("{mural}/unveiling", "").text_at("error") == "not_finished"
-    expect bo.post("{mural}/unveiling", "").text_at("error") == "not_organizer"
+    expect refusal(unveil_as(ann, mural)) == "409 not_finished"
+    expect refusal(unveil_as(bo, mural)) == "403 not_organizer"
 
     expect draw(bo, mural, 1, "... ... ...").status() == 204
-    expect ann.get("{mural}/unveiling").text_at("error") == "not_unveiled"
+    expect refusal(ann.get("{mural}/unveiling")) == "409 not_unveiled"
     expect bo.get(mural).json_at("is_unveiled") == "false"
 
-    unveiled = ann.post("{mural}/unveiling", "")
+    unveiled = unveil_as(ann, mural)
     expect unveiled.status() == 200 and bo.get(mural).json_at("is_unveiled") == "true"
     kill()
     start([])
     expect bo.get("{mural}/unveiling").body == unveiled.body
-    expect ann.post("{mural}/unveiling", "").body == unveiled.body
+    expect unveil_as(ann, mural).body == unveiled.body
   })
 }
 
@@ -34,7 +34,7 @@ test "the panels are joined around a door, with their shapes and paint" with sce
     expect draw(bo, mural, 1, "... rr. #r.").status() == 204
     expect draw(ann, mural, 2, "#r. #rr #..").status() == 204
 
-    reply = ann.post("{mural}/unveiling", "")
+    reply = unveil_as(ann, mural)
     expect reply.json_at("rows") == `["......",".rrrr.","####r.","####r.","####rr","####.."]`
     expect reply.int_at("paintable_cells") == 20 and reply.int_at("paint.0.cells") == 12
     expect reply.json_at("paint.1") == `{"symbol":"r","name":"red","hex":"#d1495b","cells":8}`
@@ -44,10 +44,6 @@ test "the panels are joined around a door, with their shapes and paint" with sce
         + `{"x":1,"y":1,"length":4},{"x":4,"y":2,"length":1},`
         + `{"x":4,"y":3,"length":1},{"x":4,"y":4,"length":2}]}]`
   })
-}
-
-fn unveil_as(member: TestClient, mural: Str) -> scenarios.Reply {
-  member.post("{mural}/unveiling", "")
 }
 
 // The names in a 202, as JSON.
