@@ -37,7 +37,7 @@ fn all_counts(sizes: [Can], wanted_ml: Int) -> List<List<Int>> {
 }
 
 // A slow model, which ranks every mix.
-pub fn cheapest_by_trying_all(on_sale: [Can], wanted_ml: Int) -> Basket {
+fn cheapest_by_trying_all(on_sale: [Can], wanted_ml: Int) -> Basket {
   sizes = on_sale.sorted_by(can => can.ml).reversed()
   ranks = all_counts(sizes, wanted_ml).map(counts => {
     price = List.filled_by(sizes.size, at => counts[at] * sizes[at].price).sum()

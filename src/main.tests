@@ -86,7 +86,7 @@ test "whatever was sent with a key, nothing of a deleted mural is kept" (seed: u
   planned = samples.random_mural(edit rng) else return
   with_server(() => {
     (ann, bo) = (sign_up("ann"), sign_up("bo"))
-    plan = Plan { ..planned.plan, wall: Wall { ..planned.plan.wall, strip_depth: 1 } }
+    plan = samples.plan_on(Wall { ..planned.plan.wall, strip_depth: 1 })
     mural = plan_mural(with_key(ann, "plan"), plan, ["ann", "bo"])
     while statuses(ann, mural).words().list().find("open") is some(number) {
       artist = if ann.get(mural).text_at("panels.{number}.artist") == "ann" { ann } else { bo }

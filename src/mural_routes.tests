@@ -193,7 +193,7 @@ fn plan_with_strips(
   rows: Int = 1,
 ) -> Text {
   wall = Wall { columns, rows, panel_width: width, panel_height: height, strip_depth }
-  plan_json(Plan { ..samples.plan(2, 1), wall }, ["ann", "bo"])
+  plan_json(samples.plan_on(wall), ["ann", "bo"])
 }
 
 test "a plan is refused if its strips would show nearly all of a panel" with scenarios {
@@ -242,8 +242,7 @@ test "doors and windows don't count in how deep a strip may be" with scenarios {
       openings: [window],
     }
 
-    plan = Plan { ..samples.plan(2, 1), wall }
-    expect ann.post("/murals", plan_json(plan, ["ann", "bo"])).status() == 201
+    expect ann.post("/murals", plan_json(samples.plan_on(wall), ["ann", "bo"])).status() == 201
   })
 }
 

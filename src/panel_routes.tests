@@ -1,7 +1,6 @@
 import json
 import tasks
 import server/scenarios
-import ./mural { Plan }
 import ./samples
 import ./scenes {
   draw, hand_over, plan_mural, refusal, sign_up, statuses, unveil_as, with_key, with_server,
@@ -38,7 +37,7 @@ test "an artist sees a strip of each finished neighbor, and a sketch of its line
   with_server(() => {
     (ann, bo) = (sign_up("ann"), sign_up("bo"))
     wall = Wall { columns: 2, rows: 2, panel_width: 17, panel_height: 16, strip_depth: 2 }
-    mural = plan_mural(ann, Plan { ..samples.plan(2, 2), wall }, ["ann", "bo"])
+    mural = plan_mural(ann, samples.plan_on(wall), ["ann", "bo"])
     expect ann.get("{mural}/panels/0").json_at("strips") == "[]"
     first_rows = on_blank_panel(11, 11, "bbbbb. bbbbrr bbbb.. r..... .b....")
     expect draw(ann, mural, 0, first_rows.join(" ")).status() == 204

@@ -2,7 +2,6 @@
 // the proof, these go through the handlers, and cover routes that are added later.
 import server/scenarios { TestClient, anonymous, wait }
 import server/two_worlds
-import ./mural { Plan }
 import ./samples
 import ./scenes {
   draw, hand_over, leave, log_in, plan_mural, refusal, sign_up, statuses, supply, unveil_as,
@@ -29,7 +28,7 @@ fn gather_crew() -> Crew {
   (olga, ann, bo) = (sign_up("olga"), sign_up("ann"), sign_up("bo"))
   (cy, dee) = (sign_up("cy"), sign_up("dee"))
   wall = Wall { columns: 2, rows: 2, panel_width: 17, panel_height: 16, strip_depth: 2 }
-  mural = plan_mural(olga, Plan { ..samples.plan(2, 2), wall }, ["ann", "bo", "cy", "dee"])
+  mural = plan_mural(olga, samples.plan_on(wall), ["ann", "bo", "cy", "dee"])
   Crew { mural, olga, ann, bo, cy, dee }
 }
 

@@ -16,23 +16,27 @@ pub fn colors() -> Palette {
   ]
 }
 
-// Ann's plan for a wall whose panels are 3 cells by 3.
-pub fn plan(columns: Int, rows: Int, openings: List<Rect> = []) -> Plan {
-  wall = Wall { columns, rows, panel_width: 3, panel_height: 3, openings }
+// Ann's plan for this wall.
+pub fn plan_on(take wall: Wall) -> Plan {
   Plan { title: "River", organizer: "ann", wall, palette: colors() }
+}
+
+// A plan whose panels are 3 cells by 3.
+pub fn plan(columns: Int, rows: Int, openings: List<Rect> = []) -> Plan {
+  plan_on(Wall { columns, rows, panel_width: 3, panel_height: 3, openings })
 }
 
 // A plan whose panels are 5 cells by 3. Each window covers the whole place at a column and a row.
 pub fn wide_plan(columns: Int, rows: Int, windows: [(Int, Int)] = []) -> Plan {
   openings = windows.map(((column, row)) => Rect { x: 5 * column, y: 3 * row, width: 5, height: 3 })
-  Plan { ..plan(2, 1), wall: Wall { columns, rows, panel_width: 5, panel_height: 3, openings } }
+  plan_on(Wall { columns, rows, panel_width: 5, panel_height: 3, openings })
 }
 
 // README.md's first mural, with a third color that nobody uses.
 pub fn river() -> Plan {
   door = Rect { x: 8, y: 1, width: 1, height: 2 }
   wall = Wall { columns: 2, rows: 1, panel_width: 5, panel_height: 3, openings: [door] }
-  Plan { ..plan(2, 1), wall, palette: [colors()[0], colors()[2], colors()[1]] }
+  Plan { ..plan_on(wall), palette: [colors()[0], colors()[2], colors()[1]] }
 }
 
 pub fn supplies() -> Supplies {
@@ -53,7 +57,7 @@ pub fn drawn(left: Int, top: Int, rows: [Str]) -> Picture {
 // Returns none if the openings leave too few panels.
 pub fn random_mural(edit rng: Rng) -> Mural? {
   artists: List<Text> = ["ann", "bo", "cy", "dee"]
-  Mural(Plan { ..plan(2, 1), wall: random_wall(edit rng) }, artists[..2 + rng.below(3)]) catch e {
+  Mural(plan_on(random_wall(edit rng)), artists[..2 + rng.below(3)]) catch e {
     expect e.code == "no_neighbors" or e.code == "too_many_artists"
     return none
   }

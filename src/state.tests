@@ -16,8 +16,17 @@ fn is_allowed<E>(user_id: Str, make_edit: fn(edit State) fails E) -> Bool {
   allows(before, after, user_id)
 }
 
-fn allows(before: State, after: State, user_id: Str) -> Bool {
-  var tx = saved_state.fake_tx(user_id, Moment.epoch())
+fn new_tx() -> Tx { saved_state.fake_tx("", Moment.epoch()) }
+
+fn add_member(edit tx: Tx, name: Str) -> Text {
+  members.add_account(edit tx, name, members.no_password(), database).id
+}
+
+// Returns whether the rules let `user_id` make this change. Nobody has an account, unless they
+// were added to `with_members`.
+fn allows(before: State, after: State, user_id: Str, take with_members: Tx? = none) -> Bool {
+  var tx = with_members else new_tx()
+  saved_state.act_as(edit tx, user_id)
   saved_state.run_rules(before, after, edit tx)
   tx.broken_rule is none
 }
@@ -88,7 +97,7 @@ test "a mural's organizer is the member who planned it" {
 
 fn mural_with_strips(length: Int, strip_depth: Int) -> Mural {
   wall = Wall { columns: 2, rows: 1, panel_width: length, panel_height: length, strip_depth }
-  Mural(Plan { ..samples.plan(2, 1), wall }, ["ann", "bo"])
+  Mural(samples.plan_on(wall), ["ann", "bo"])
 }
 
 test "a new mural's strips are 1 deep, or leave more than half of each panel hidden" {
@@ -131,7 +140,7 @@ type Deed = unveil | hand_over | set_supplies | delete
 
 // Bo and Cy share a wall for Ann. Returns whether the rules let the caller do this to it.
 fn is_organizing_allowed(caller: Caller, deed: Deed, has_ann_left: Bool) -> Bool {
-  var tx = saved_state.fake_tx("", Moment.epoch())
+  var tx = new_tx()
   ann: Text = if has_ann_left { "ann" } else { add_member(edit tx, "ann") }
   (bo, cy) = (add_member(edit tx, "bo"), add_member(edit tx, "cy"))
   var mural = Mural(Plan { ..samples.plan(2, 1), organizer: ann }, [bo, cy])
@@ -148,18 +157,13 @@ fn is_organizing_allowed(caller: Caller, deed: Deed, has_ann_left: Bool) -> Bool
     :delete => after.remove_mural("0")
   }
 
-  saved_state.act_as(edit tx, match caller {
+  user_id: Str = match caller {
     :organizer => ann
     :artist => bo
     :stranger => "dee"
-  })
+  }
 
-  saved_state.run_rules(before, after, edit tx)
-  tx.broken_rule is none
-}
-
-fn add_member(edit tx: Tx, name: Str) -> Text {
-  members.add_account(edit tx, name, members.no_password(), database).id
+  allows(before, after, user_id, tx)
 }
 
 test "only its organizer unveils a mural alone, hands over a panel, sets its supplies or deletes it" {
@@ -174,7 +178,7 @@ test "only an artist stands in for an organizer who has left" {
 
 test "only the organizer deletes the finished panel of another member who has an account" {
   (is_organizer, is_drawn, has_cy_left) = (each(true, false), each(true, false), each(true, false))
-  var tx = saved_state.fake_tx("", Moment.epoch())
+  var tx = new_tx()
   bo = add_member(edit tx, "bo")
   cy: Text = if has_cy_left { "cy" } else { add_member(edit tx, "cy") }
   organizer: Text = if is_organizer { bo } else { "ann" }
@@ -185,14 +189,12 @@ test "only the organizer deletes the finished panel of another member who has an
 
   var after = copy before
   after.remove_mural("0")
-  saved_state.act_as(edit tx, bo)
-  saved_state.run_rules(before, after, edit tx)
-  expect (tx.broken_rule is none) == (is_organizer or not is_drawn or has_cy_left)
+  expect allows(before, after, bo, tx) == (is_organizer or not is_drawn or has_cy_left)
 }
 
 test "an artist only unveils a wall once the others who have accounts have asked" {
   (has_cy_asked, has_cy_left, is_artist) = (each(true, false), each(true, false), each(true, false))
-  var tx = saved_state.fake_tx("", Moment.epoch())
+  var tx = new_tx()
   (ann, bo) = (add_member(edit tx, "ann"), add_member(edit tx, "bo"))
   cy: Text = if has_cy_left { "cy" } else { add_member(edit tx, "cy") }
   var before = State {}
@@ -203,9 +205,8 @@ test "an artist only unveils a wall once the others who have accounts have asked
 
   var after = copy before
   after.edit_mural("0", mural => mural.unveil())
-  saved_state.act_as(edit tx, if is_artist { bo } else { "dee" })
-  saved_state.run_rules(before, after, edit tx)
-  expect (tx.broken_rule is none) == (is_artist and (has_cy_asked or has_cy_left))
+  user_id: Str = if is_artist { bo } else { "dee" }
+  expect allows(before, after, user_id, tx) == (is_artist and (has_cy_asked or has_cy_left))
 }
 
 test "an artist only asks for themselves, to unveil a finished wall, and no ask is lost" {
@@ -251,7 +252,7 @@ fn add_painted_mural(edit state: State, id: Str) {
 
 // Other writers wait for a change, so the store asks that one keep to 10,000 rows.
 test "a member's many murals aren't deleted in one long change" {
-  var state = State {}, tx = saved_state.fake_tx("", Moment.epoch())
+  var state = State {}, tx = new_tx()
   ids = List.filled_by(100, at => "{at}")
   for id in ids { add_painted_mural(edit state, id) }
 

@@ -89,8 +89,7 @@ test "a bad value is refused by its field, and changes nothing" {
 }
 
 fn plan_of_width(panel_width: Int, openings: List<Rect> = []) -> Plan {
-  wall = Wall { columns: 2, rows: 1, panel_width, panel_height: 20, openings }
-  Plan { ..samples.plan(2, 1), wall }
+  samples.plan_on(Wall { columns: 2, rows: 1, panel_width, panel_height: 20, openings })
 }
 
 test "the paintable cells may measure 1,000 square meters, and no more" {

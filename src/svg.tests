@@ -3,10 +3,9 @@ import ./geometry { Rect }
 import ./palette { Color, Paint }
 import ./samples { drawn }
 
-// The samples' plan for two panels, with other hexes for its three colors.
-fn plan_with(hexes: [Str]) -> Plan {
-  palette = List.filled_by(3, at => Paint { ..samples.colors()[at], hex: hexes[at] })
-  Plan { ..samples.plan(2, 1), palette }
+// The same plan, with other hexes for its three colors.
+fn with_hexes(plan: Plan, hexes: [Str]) -> Plan {
+  Plan { ..plan, palette: List.filled_by(3, at => Paint { ..plan.palette[at], hex: hexes[at] }) }
 }
 
 test "the document holds only rectangles, which stop at a window" {
@@ -22,7 +21,7 @@ test "the document holds only rectangles, which stop at a window" {
 
 test "a stretch runs on while its fill is written the same, even into the gray" {
   picture = drawn(0, 0, [".rb???", "??????", "??????"])
-  svg = Svg.of(picture, plan_with(["#CCCCCC", "#cccccc", "#cccccc"]))
+  svg = Svg.of(picture, with_hexes(samples.plan(2, 1), ["#CCCCCC", "#cccccc", "#cccccc"]))
   expect svg.stretches.filter(stretch => stretch.y == 0) == [
     Stretch { x: 0, y: 0, width: 1, fill: "#CCCCCC" },
     Stretch { x: 1, y: 0, width: 5, fill: "#cccccc" },
@@ -74,7 +73,8 @@ test "the stretches match a slow model, in order" (seed: u64) {
     }
   }
 
-  svg = Svg.of(Picture.of(area, (x, y) => colors.get((x, y))), Plan { ..plan_with(hexes), wall })
+  plan = with_hexes(samples.plan_on(wall), hexes)
+  svg = Svg.of(Picture.of(area, (x, y) => colors.get((x, y))), plan)
   expect svg.stretches == model_stretches(fills, area)
   expect svg.width == area.width and svg.height == area.height
 }
