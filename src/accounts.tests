@@ -2,6 +2,16 @@ import server/scenarios { anonymous, becomes_true, day, kill, start, stored_rows
 import ./samples
 import ./scenes { draw, hand_over, plan_mural, refusal, sign_up, unveil_as, with_server }
 
+test "logging out only ends its own session" with scenarios {
+  with_server(() => {
+    (ann, _) = (sign_up("ann"), sign_up("bo"))
+    mural = plan_mural(ann, samples.without_red(samples.wide_plan(2, 1)), ["ann", "bo"])
+    second = scenes.log_in("ann")
+    expect second.post("/logout", "").status() == 204
+    expect second.get("/murals").status() == 401 and ann.get(mural).status() == 200
+  })
+}
+
 test "an old session needs the password to delete the account" with scenarios {
   with_server(() => {
     ann = sign_up("ann")

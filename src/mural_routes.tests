@@ -1,3 +1,4 @@
+import json
 import tasks
 import server/scenarios { anonymous }
 import ./samples
@@ -32,11 +33,11 @@ test "the artists have to be different members" with scenarios {
   })
 }
 
-// A plan with this title, and this name for its second color.
+// A plan with this title, and this name for its second color, which needn't fit their types.
 fn plan_with_names(title: Str, color: Str) -> Text {
-  var plan = Plan { ..samples.wide_plan(2, 1), title }
-  plan.palette[1].name = color
-  plan_json(plan, ["ann", "bo"])
+  plan_json(samples.without_red(samples.wide_plan(2, 1)), ["ann", "bo"])
+    .replace(`"River"`, json.quote(title))
+    .replace(`"blue"`, json.quote(color))
 }
 
 test "a blank or unprintable title or color's name is refused" with scenarios {
@@ -65,6 +66,51 @@ test "other names come back as they were sent" with scenarios {
   })
 }
 
+test "a title may have 200 characters and a color's name 60, even invisible ones" with scenarios {
+  with_server(() => {
+    (ann, _) = (sign_up("ann"), sign_up("bo"))
+    for plan in [
+      plan_with_names("青".repeat(200), "blue"),
+      plan_with_names("River", "青".repeat(60)),
+      plan_with_names("\u{200b}", "blue"),
+    ] {
+      expect ann.post("/murals", plan).status() == 201
+    }
+
+    for (plan, field) in [
+      (plan_with_names("青".repeat(201), "blue"), "title"),
+      (plan_with_names("River", "青".repeat(61)), "palette[1].name"),
+    ] {
+      reply = ann.post("/murals", plan)
+      expect refusal(reply) == "400 bad_request" and reply.text_at("field") == field
+    }
+  })
+}
+
+test "a wall may have 100 openings and 32 columns, and its panels are 3 to 64 wide" with scenarios {
+  with_server(() => {
+    (ann, _) = (sign_up("ann"), sign_up("bo"))
+    plan = plan_with_names("River", "blue")
+    cell = Rect { x: 0, y: 0, width: 1, height: 1 }
+    for accepted in [
+      plan.replace("[]", json.encode(List.filled(100, cell))),
+      plan.replace(`"columns":2`, `"columns":32`),
+    ] {
+      expect accepted != plan and ann.post("/murals", accepted).status() == 201
+    }
+
+    for (refused, field) in [
+      (plan.replace("[]", json.encode(List.filled(101, cell))), "wall.openings"),
+      (plan.replace(`"columns":2`, `"columns":33`), "wall.columns"),
+      (plan.replace(`"panel_width":5`, `"panel_width":2`), "wall.panel_width"),
+      (plan.replace(`"panel_width":5`, `"panel_width":65`), "wall.panel_width"),
+    ] {
+      reply = ann.post("/murals", refused)
+      expect refusal(reply) == "400 bad_request" and reply.text_at("field") == field
+    }
+  })
+}
+
 test "only its crew can find a mural" with scenarios {
   with_server(() => {
     (ann, bo, cy, dee) = (sign_up("ann"), sign_up("bo"), sign_up("cy"), sign_up("dee"))
@@ -84,6 +130,21 @@ test "murals are listed a page at a time, oldest first" with scenarios {
     murals = List.filled_by(3, _ => plan_mural(ann, samples.plan(2, 1), ["ann", "bo"]))
     rest = ann.get("/murals?from={ann.get("/murals?limit=2").text_at("next")}")
     expect "/murals/{rest.text_at("murals.0.id")}" == murals[2] and rest.json_at("next") == "null"
+  })
+}
+
+test "the list follows a hand-over, and a page has 1 to 200 murals" with scenarios {
+  with_server(() => {
+    (di, ann, _, cy) = (sign_up("di"), sign_up("ann"), sign_up("bo"), sign_up("cy"))
+    mural = plan_mural(di, samples.without_red(samples.wide_plan(3, 1)), ["ann", "bo", "cy"])
+    expect hand_over(di, mural, 0, "cy").status() == 204
+    expect cy.get("/murals").json_at("murals.0.your_open_panels") == "[0,2]"
+    expect ann.get(mural).status() == 404
+
+    expect cy.get("/murals?limit=200").status() == 200
+    for limit in [0, 201] {
+      expect refusal(cy.get("/murals?limit={limit}")) == "400 bad_request"
+    }
   })
 }
 
@@ -263,6 +324,26 @@ test "a plan with deep strips and another fault is refused for the other" with s
       (plan_with_strips(17, 17, 8, columns: 1), "no_neighbors"),
     ] {
       expect refusal(ann.post("/murals", plan)) == "400 {code}"
+    }
+  })
+}
+
+test "a plan is refused for its title, its colors, its artists and then its strips" with scenarios {
+  with_server(() => {
+    (ann, _) = (sign_up("ann"), sign_up("bo"))
+    wall = Wall { columns: 2, rows: 1, panel_width: 17, panel_height: 17, strip_depth: 8 }
+    var plan = plan_json(samples.without_red(samples.plan_on(wall)), ["ann", "bo"])
+
+    // Each plan has all the faults of the one before it, and one more, which takes precedence.
+    expect refusal(ann.post("/murals", plan)) == "400 strip_too_deep"
+    for (right, wrong, field) in [
+      (`"bo"`, `"nobody"`, "artists[1]"),
+      (`"blue"`, `" "`, "palette[1].name"),
+      (`"River"`, `" "`, "title"),
+    ] {
+      plan = plan.replace(right, wrong)
+      reply = ann.post("/murals", plan)
+      expect refusal(reply) == "400 bad_request" and reply.text_at("field") == field
     }
   })
 }

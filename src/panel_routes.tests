@@ -91,6 +91,26 @@ test "a line may end at a neighbor that's already finished" with scenarios {
   })
 }
 
+test "two panels are neighbors even if a door covers their whole seam" with scenarios {
+  with_server(() => {
+    (ann, bo) = (sign_up("ann"), sign_up("bo"))
+    door = Rect { x: 4, y: 0, width: 2, height: 3 }
+    wall = Wall { columns: 2, rows: 1, panel_width: 5, panel_height: 3, openings: [door] }
+    mural = plan_mural(ann, samples.without_red(samples.plan_on(wall)), ["ann", "bo"])
+    expect statuses(bo, mural) == "open waiting"
+    expect draw(ann, mural, 0, "bbbb# bbbb# bbbb#").status() == 204
+
+    easel = bo.get("{mural}/panels/1")
+    expect easel.int_at("strips.size") == 1 and easel.json_at("strips.0.rows") == `["#","#","#"]`
+    expect easel.json_at("rows") == `["#....","#....","#...."]`
+    expect draw(bo, mural, 1, "#bbbb #bbbb #bbbb").status() == 204
+
+    unveiled = unveil_as(ann, mural)
+    expect unveiled.json_at("shapes") == "[]"
+    expect unveiled.int_at("paint.0.cells") == 0 and unveiled.int_at("paint.1.cells") == 24
+  })
+}
+
 test "only its artist sees or draws a panel, and not even the organizer" with scenarios {
   with_server(() => {
     (ann, bo) = (sign_up("ann"), sign_up("bo"))

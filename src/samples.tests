@@ -32,6 +32,9 @@ pub fn wide_plan(columns: Int, rows: Int, windows: [(Int, Int)] = []) -> Plan {
   plan_on(Wall { columns, rows, panel_width: 5, panel_height: 3, openings })
 }
 
+// The same plan, with only plaster and blue.
+pub fn without_red(plan: Plan) -> Plan { Plan { ..plan, palette: [colors()[0], colors()[2]] } }
+
 // README.md's first mural, with a third color that nobody uses.
 pub fn river() -> Plan {
   door = Rect { x: 8, y: 1, width: 1, height: 2 }

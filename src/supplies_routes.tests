@@ -4,6 +4,7 @@ import ./geometry { Rect }
 import ./mural { Plan }
 import ./samples
 import ./scenes { leave, plan_mural, refusal, sign_up, supply, with_server }
+import ./supplies { ColorSupplies }
 import ./wall { Wall }
 
 with scenarios
@@ -108,6 +109,22 @@ test "the paintable cells may measure 1,000 square meters, and no more" {
       expect refusal(reply) == "400 wall_too_large"
       expect reply.text_at("field") == "cell_mm"
       expect refusal(ann.get("{mural}/supplies")) == "409 no_supplies"
+    }
+  })
+}
+
+test "supplies are refused for a color before they're refused for the wall's size" {
+  with_server(() => {
+    (ann, _) = (sign_up("ann"), sign_up("bo"))
+    mural = plan_mural(ann, samples.without_red(plan_of_width(26)), ["ann", "bo"])
+    for (symbols, expected, field) in [
+      ("", "400 wall_too_large", "cell_mm"),
+      ("z", "400 unknown_color", "colors[0].symbol"),
+      ("b b", "400 repeated_color", "colors[1].symbol"),
+    ] {
+      colors = symbols.words().map(symbol => ColorSupplies { symbol })
+      reply = supply(ann, mural, Supplies { ..samples.supplies(), cell_mm: 1000, colors })
+      expect refusal(reply) == expected and reply.text_at("field") == field
     }
   })
 }

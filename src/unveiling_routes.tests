@@ -83,6 +83,23 @@ test "the artists unveil a finished wall by all asking" with scenarios {
   })
 }
 
+test "an ask only counts for its own mural" with scenarios {
+  with_server(() => {
+    (di, ann, bo) = (sign_up("di"), sign_up("ann"), sign_up("bo"))
+    plan = samples.without_red(samples.wide_plan(2, 1))
+    (first, second) = (plan_mural(di, plan, ["ann", "bo"]), plan_mural(di, plan, ["ann", "bo"]))
+    for mural in [first, second] {
+      finish(ann, mural, 0)
+      finish(bo, mural, 1)
+    }
+
+    expect awaited(unveil_as(ann, first)) == `["bo"]`
+    expect awaited(unveil_as(bo, second)) == `["ann"]`
+    expect unveil_as(bo, first).status() == 200
+    expect refusal(bo.get("{second}/unveiling")) == "409 not_unveiled"
+  })
+}
+
 test "a deleted account isn't waited for, but deleting it unveils nothing" with scenarios {
   with_server(() => {
     (di, ann, bo, cy) = (sign_up("di"), sign_up("ann"), sign_up("bo"), sign_up("cy"))
