@@ -179,7 +179,7 @@ The proofs trust the library's sign-in and store, and they share these gaps, whi
 - Which error a refused request gets.
 - The small functions that say which cells a rectangle or a picture has, and which are paintable. The claims and the code both use them.
 
-**Proved of the saved data, for every route and job** (src/mural.stet and src/state.stet):
+**Proved of the saved data, for every route and job** (src/mural.stet, src/state.stet and src/rules.stet):
 - Two panels that share an edge are never open at once, and never have the same artist.
 - Until every panel is finished, one is open, and the mural isn't unveiled. Once it's unveiled, it stays so.
 - Every paintable cell is in exactly one panel. A panel has a drawing exactly when it's finished, with a palette color in each paintable cell and none on a door or a window. The proofs below rely on both of these, and neither is checked again when the data is loaded.

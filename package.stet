@@ -6,7 +6,7 @@ limits src/main.stet
   may read $BACKUP_SENT
   // `including` lets an operator link a subfolder to another disk, which they name in MORE_DATA.
   may edit ($DATA or data) including $MORE_DATA
-  // So that the rules in src/state.stet are proved for every change.
+  // So that the rules in src/rules.stet are proved for every change.
   nobody may use saved_state.Tx.skip_proof
   // These make an account, and the claims about the join code don't cover them.
   nobody may use members.add_account, members.add_admin_from_env, members.add_admin_from_env_with
