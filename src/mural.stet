@@ -17,16 +17,6 @@ pub fn is_legible(name: Str) -> Bool {
     and not name.chars.any(char => Int(char) is 0x00..=0x1f | 0x7f..=0x9f)
 }
 
-pub fn Plan.check_names(self) {
-  claim succeeds == (is_legible(@title) and @palette.all(paint => is_legible(paint.name)))
-
-  refusal = error.bad_request("can't be all white space, or have a control character")
-  if not is_legible(@title) { fail error.with_field(refusal, "title") }
-  if @palette.find_where(paint => not is_legible(paint.name)) is some(at) {
-    fail error.with_field(refusal, "palette[{at}].name")
-  }
-}
-
 pub type Mural {
   pub readonly plan: Plan,
   pub readonly panels: List<Panel>,  // A panel's number is its position here.
@@ -68,15 +58,12 @@ pub proof fn each_paintable_cell_is_in_one_panel(mural: Mural, x: Int, y: Int) {
   claim mural.panels.count(panel => wall.area_of(panel.slot).has(x, y)) == 1
 }
 
-// Shares out the wall's panels, and deals the first wave.
-pub fn Mural.new(take plan: Plan, artists: [Text]) -> Mural {
-  claim if succeeds { result.plan == old plan and result.tiles_its_wall() }
-
-  if artists.size < 2 { fail Refusal.too_few_artists.error() }
-  if Set.of(artists).size < artists.size { fail Refusal.repeated_artist.error() }
-  slots = plan.wall.paintable_slots()
-  if not slots.any(a => slots.any(b => a.touches(b))) { fail Refusal.no_neighbors.error() }
-  if artists.size > slots.size { fail Refusal.too_many_artists.error() }
+// Shares out the panels, and deals the first wave. `slots` are the wall's paintable ones, which
+// planning.stet has already found for its checks.
+pub fn Mural.new(take plan: Plan, slots: [Slot], artists: [Text]) -> Mural {
+  require artists.size >= 2
+  proved require plan.wall.is_tiled_by(slots)
+  claim result.plan == old plan and result.tiles_its_wall()
 
   var panels = dealing.assign(slots, artists)
   dealing.deal_wave(edit panels)

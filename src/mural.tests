@@ -1,15 +1,14 @@
-import ./geometry { Rect }
 import ./samples
 
 test "a new mural has its first wave open" {
-  mural = Mural(samples.plan(3, 1), ["ann", "bo", "cy"])
+  mural = samples.mural_of(samples.plan(3, 1), ["ann", "bo", "cy"])
   expect mural.wave == 1
   expect mural.panels.map(panel => panel.status) == [:open, :waiting, :open]
 }
 
 // How many panels each artist gets, from the fewest to the most.
 fn shares(columns: Int, rows: Int, windows: [(Int, Int)], artists: [Text]) -> List<Int> {
-  mural = Mural(samples.wide_plan(columns, rows, windows), artists)
+  mural = samples.mural_of(samples.wide_plan(columns, rows, windows), artists)
   artists.map(artist => Int(mural.panels_of(artist).size)).sorted()
 }
 
@@ -24,20 +23,6 @@ test "three artists share these walls with windows to within one panel" {
   artists: List<Text> = ["ann", "bo", "cy"]
   expect shares(3, 5, [(1, 0), (2, 4)], artists) == [4, 4, 5]
   expect shares(11, 5, [(3, 0), (2, 2), (7, 3), (0, 4)], artists) == [17, 17, 17]
-}
-
-test "a mural needs two artists or more, and a panel for each" {
-  expect Mural(samples.plan(2, 1), []) fails e and e.code == "too_few_artists"
-  expect Mural(samples.plan(2, 1), ["ann"]) fails e and e.code == "too_few_artists"
-  expect Mural(samples.plan(2, 1), ["ann", "ann"]) fails e and e.code == "repeated_artist"
-  expect Mural(samples.plan(2, 1), ["ann", "bo", "cy"]) fails e and e.code == "too_many_artists"
-}
-
-test "a mural needs panels that share an edge" {
-  door = Rect { x: 3, y: 0, width: 3, height: 3 }
-  glass = Rect { x: 0, y: 0, width: 9, height: 3 }
-  plan = each(samples.plan(1, 1), samples.plan(3, 1, [door]), samples.plan(3, 1, [glass]))
-  expect Mural(plan, ["ann", "bo"]) fails e and e.code == "no_neighbors"
 }
 
 test "a legible name has something other than white space, and no control character" {

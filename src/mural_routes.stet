@@ -1,17 +1,15 @@
 // The routes for planning a mural and following its progress.
-import error
 import json { Json }
 import server/http { Created, Reply, Request, Response, SignedIn }
 import server/members { Members }
 import server/verbs { Verbs }
 import ./access
-import ./accounts
 import ./dealing { Status }
 import ./geometry { Rect }
 import ./mural { Mural, Plan, Title }
 import ./palette { Palette }
-import ./refusal { Refusal }
-import ./state { database, max_murals_each }
+import ./planning
+import ./state { database }
 import ./wall { Wall }
 
 pub fn add_routes(edit router: http.Router<Text>) {
@@ -60,37 +58,28 @@ fn describe(id: Str, mural: Mural, people: Members) -> MuralReply {
 
 data NewMural is Json { title: Title, artists: List<Text>, wall: Wall, palette: Palette }
 
-data Planned is Json { id: Text }
-
-// With an idempotency key, the write's response is stored for a day, even if the mural is deleted.
-// So it's just the id, and the reply is worked out afterward.
 fn create(caller: SignedIn<Text>, request: Request, new: NewMural) -> Created<MuralReply> {
   response = database.write(request, caller, (state, tx) => {
     plan = Plan { title: new.title, organizer: tx.user_id, wall: new.wall, palette: new.palette }
-    plan.check_names()
-    artists = List.filled_by(new.artists.size, at => {
-      accounts.member_id(tx.members, "artists[{at}]", new.artists[at])
-    })
-
-    mural = Mural(plan, artists)
-    if state.murals.count_by(it => it.organizer, tx.user_id) >= max_murals_each {
-      fail error.conflict("You organize too many murals.")
-    }
-
-    // This comes last, since any other refusal takes precedence.
-    if not new.wall.has_thin_strips() {
-      fail error.with_field(Refusal.strip_too_deep.error(), "wall.strip_depth")
-    }
-
+    mural = planning.new_mural(plan, new.artists, tx.members, state)
     id = tx.new_id()
     state.murals.insert(id, mural)
-    Created(Planned { id }).respond()
+    receipt_for(id)
   })
 
-  body = response.bytes()?.utf8() else panic("the write's response isn't text")
-  planned = json.try_decode<Planned>(body) else panic("the write's response has no id")
-  visit = access.visit(database.state(), caller.id, planned.id)
-  Created(describe(planned.id, visit.mural, database.members()))
+  id = id_on_receipt(response) else panic("the write's response isn't a receipt")
+  Created(describe(id, access.visit(database.state(), caller.id, id).mural, database.members()))
+}
+
+// A plan that's repeated with the same idempotency key gets the first write's response, which is
+// stored for a day, even if the mural is deleted. So that response is a receipt with just the
+// mural's id, and `create` then describes the mural as it is now.
+data Receipt is Json { id: Text }
+
+fn receipt_for(id: Str) -> Response { Created(Receipt { id }).respond() }
+
+fn id_on_receipt(response: Response) -> Text? {
+  json.try_decode<Receipt>(try response.bytes()?.utf8())?.id
 }
 
 type PageSize = Int where 1 <= it <= 200

@@ -5,7 +5,7 @@ import ./supplies { ColorSupplies }
 import ./geometry { Rect }
 
 test "a pot is rounded up once, for all of an artist's panels" {
-  mural = Mural(samples.plan(3, 1), ["ann", "bo"])
+  mural = samples.mural_of(samples.plan(3, 1), ["ann", "bo"])
   design = samples.drawn(0, 0, [".........", ".........", "........."])
   supplies = Supplies { ..samples.supplies(), cell_mm: 100, coats: 1, spare_percent: 0 }
   expect share_out(design, mural, supplies) == [
@@ -15,7 +15,8 @@ test "a pot is rounded up once, for all of an artist's panels" {
 }
 
 test "base coats go under every color, but not on a door" {
-  mural = Mural(samples.plan(2, 1, [Rect { x: 5, y: 0, width: 1, height: 3 }]), ["ann", "bo"])
+  mural =
+    samples.mural_of(samples.plan(2, 1, [Rect { x: 5, y: 0, width: 1, height: 3 }]), ["ann", "bo"])
   design = samples.drawn(0, 0, ["rrrrr#", "rrrbb#", "rrrbb#"])
   supplies = Supplies { ..samples.supplies(), cell_mm: 1000, coats: 0, base_coats: 2 }
   expect share_out(design, mural, supplies).map(share => share.pots_ml)

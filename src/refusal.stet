@@ -33,3 +33,15 @@ pub fn Refusal.error(self) -> error.Error { error.new(@status, "{@message}", cod
 pub fn Refusal.at_cell(self, across: Int, down: Int) -> error.Error {
   error.with_field(@error(), "rows[{down}][{across}]")
 }
+
+// These two aren't cases, since clients know them by the general codes `bad_request` and
+// `conflict`.
+
+pub fn illegible_name(field: Str) -> error.Error {
+  error.with_field(
+    error.bad_request("can't be all white space, or have a control character"),
+    field,
+  )
+}
+
+pub fn too_many_murals() -> error.Error { error.conflict("You organize too many murals.") }

@@ -57,13 +57,18 @@ pub fn drawn(left: Int, top: Int, rows: [Str]) -> Picture {
   Picture.of(area, (x, y) => ".rb".find(rows[y - top][x - left]).map(at => u8(at)))
 }
 
+// A new mural, whose plan hasn't been through the checks in planning.stet.
+pub fn mural_of(plan: Plan, artists: [Text]) -> Mural {
+  Mural(plan, plan.wall.paintable_slots(), artists)
+}
+
 // Returns none if the openings leave too few panels.
 pub fn random_mural(edit rng: Rng) -> Mural? {
-  artists: List<Text> = ["ann", "bo", "cy", "dee"]
-  Mural(plan_on(random_wall(edit rng)), artists[..2 + rng.below(3)]) catch e {
-    expect e.code == "no_neighbors" or e.code == "too_many_artists"
-    return none
-  }
+  names: List<Text> = ["ann", "bo", "cy", "dee"]
+  (wall, artists) = (random_wall(edit rng), names[..2 + rng.below(3)])
+  slots = wall.paintable_slots()
+  if slots.size < artists.size or not slots.any(a => slots.any(b => a.touches(b))) { return none }
+  mural_of(plan_on(wall), artists)
 }
 
 fn random_wall(edit rng: Rng) -> Wall {

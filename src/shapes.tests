@@ -4,7 +4,7 @@ import ./samples { drawn }
 
 // Traces a wall of 3 by 3 panels, which Ann and Bo share as a checkerboard.
 fn shapes_in(rows: [Str]) -> List<Shape> {
-  mural = Mural(samples.plan(rows[0].size / 3, rows.size / 3), ["ann", "bo"])
+  mural = samples.mural_of(samples.plan(rows[0].size / 3, rows.size / 3), ["ann", "bo"])
   spanning(drawn(0, 0, rows), mural)
 }
 
@@ -40,7 +40,7 @@ test "a shape passes a window at a corner, and lists panels by their numbers" {
   design =
     drawn(0, 0, ["###......", "###......", "###b.....", "..b......", ".........", "........."])
   runs: List<Run> = [Run { x: 3, y: 2, length: 1 }, Run { x: 2, y: 3, length: 1 }]
-  expect spanning(design, Mural(plan, ["ann", "bo", "cy"]))
+  expect spanning(design, samples.mural_of(plan, ["ann", "bo", "cy"]))
     == [Shape { color: 2, cells: 2, panels: [0, 2], artists: ["ann", "cy"], runs }]
 }
 

@@ -32,7 +32,9 @@ fn allows(before: State, after: State, user_id: Str, take with_members: Tx? = no
 }
 
 fn add_mural(edit state: State, organizer: Str, id: Int) {
-  state.murals.put("{id}", Mural(Plan { ..samples.plan(2, 1), organizer }, ["ann", "bo"]))
+  state.murals.put("{id}", samples.mural_of(Plan { ..samples.plan(2, 1), organizer }, [
+    "ann", "bo",
+  ]))
 }
 
 fn add_drawing(edit state: State, artist: Str, number: Int, middle: Str = "...") {
@@ -64,7 +66,7 @@ test "a finished panel can't be drawn again" {
 
 test "the plan and a finished panel's artist can't change" {
   (title, artist) = (each("River", "Sea"), each("ann", "cy"))
-  var remade = Mural(Plan { ..samples.plan(2, 1), title }, [artist, "bo"])
+  var remade = samples.mural_of(Plan { ..samples.plan(2, 1), title }, [artist, "bo"])
   remade.finish(0)
   expect is_allowed("ann", state => state.murals.put("0", remade))
     == (title == "River" and artist == "ann")
@@ -97,7 +99,7 @@ test "a mural's organizer is the member who planned it" {
 
 fn mural_with_strips(length: Int, strip_depth: Int) -> Mural {
   wall = Wall { columns: 2, rows: 1, panel_width: length, panel_height: length, strip_depth }
-  Mural(samples.plan_on(wall), ["ann", "bo"])
+  samples.mural_of(samples.plan_on(wall), ["ann", "bo"])
 }
 
 test "a new mural's strips are 1 deep, or leave more than half of each panel hidden" {
@@ -122,7 +124,7 @@ test "a new mural's names can be read, though a saved one's needn't be" {
   var plan = Plan { ..samples.plan(2, 1), title }
   plan.palette[2].name = color
   var planned = State {}
-  planned.murals.put("0", Mural(plan, ["ann", "bo"]))
+  planned.murals.put("0", samples.mural_of(plan, ["ann", "bo"]))
   expect allows(State {}, planned, "ann") == (title == "River" and color == "blue")
 
   var drawn = copy planned
@@ -143,7 +145,7 @@ fn is_organizing_allowed(caller: Caller, deed: Deed, has_ann_left: Bool) -> Bool
   var tx = new_tx()
   ann: Text = if has_ann_left { "ann" } else { add_member(edit tx, "ann") }
   (bo, cy) = (add_member(edit tx, "bo"), add_member(edit tx, "cy"))
-  var mural = Mural(Plan { ..samples.plan(2, 1), organizer: ann }, [bo, cy])
+  var mural = samples.mural_of(Plan { ..samples.plan(2, 1), organizer: ann }, [bo, cy])
   var before = State {}
   before.murals.put("0", mural)
   finish(edit before, bo, 0)
@@ -183,7 +185,7 @@ test "only the organizer deletes the finished panel of another member who has an
   cy: Text = if has_cy_left { "cy" } else { add_member(edit tx, "cy") }
   organizer: Text = if is_organizer { bo } else { "ann" }
   var before = State {}
-  before.murals.put("0", Mural(Plan { ..samples.plan(2, 1), organizer }, [bo, cy]))
+  before.murals.put("0", samples.mural_of(Plan { ..samples.plan(2, 1), organizer }, [bo, cy]))
   finish(edit before, bo, 0)
   if is_drawn { finish(edit before, cy, 1) }
 
@@ -198,7 +200,11 @@ test "an artist only unveils a wall once the others who have accounts have asked
   (ann, bo) = (add_member(edit tx, "ann"), add_member(edit tx, "bo"))
   cy: Text = if has_cy_left { "cy" } else { add_member(edit tx, "cy") }
   var before = State {}
-  before.murals.put("0", Mural(Plan { ..samples.plan(3, 1), organizer: ann }, [ann, bo, cy]))
+  before.murals.put("0", samples.mural_of(Plan { ..samples.plan(3, 1), organizer: ann }, [
+    ann,
+    bo,
+    cy,
+  ]))
   for (artist, number) in [(ann, 0), (cy, 2), (bo, 1)] { finish(edit before, artist, number) }
   if has_cy_asked { before.edit_mural("0", mural => mural.record_ask(cy)) }
   if not is_artist { before.edit_mural("0", mural => mural.record_ask(bo)) }
@@ -238,7 +244,7 @@ test "an unveiled mural stays unveiled" {
 
 // Ann and Bo have finished this wall of 110 panels.
 fn add_painted_mural(edit state: State, id: Str) {
-  var mural = Mural(samples.plan(11, 10), ["ann", "bo"])
+  var mural = samples.mural_of(samples.plan(11, 10), ["ann", "bo"])
   while mural.panels.find_where(panel => panel.status is :open) is some(number) {
     mural.finish(number)
   }
