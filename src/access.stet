@@ -1,13 +1,11 @@
 // Who may do what. Handlers reach a mural through a Visit, and don't test the caller themselves.
 import error
 import server/members { Members }
-import ./drawings
-import ./geometry { Rect, Slot }
+import ./geometry { Rect }
 import ./mural { Mural }
 import ./refusal { Refusal }
 import ./state { State }
 import ./supplies { Supplies }
-import ./wall { Wall }
 
 // A mural, as it's been looked up by one of its crew.
 pub check Visit { pub mural_id: Text, pub mural: Mural, pub member_id: Text }
@@ -108,70 +106,3 @@ pub fn Visit.own_panel(self, number: Int) -> OwnPanel {
 }
 
 pub fn OwnPanel.area(self) -> Rect { @mural.plan.wall.area_of(@mural.panels[@number].slot) }
-
-// The part of the wall that the caller may see. Before the unveiling, that's the panels that have
-// been dealt to them, and the strips around those.
-pub type Sight { wall: Wall, is_unveiled: Bool, dealt: Set<Slot> }
-
-// The cell is in a panel that has been dealt to the caller, or in a strip along one of its edges.
-pub spec fn Visit.is_near_own_panel(self, x: Int, y: Int) -> Bool {
-  wall = @mural.plan.wall
-  any panel in @mural.panels {
-    panel.artist == @member_id
-      and panel.status is not :waiting
-      and drawings.is_along_edge(x, y, wall.area_of(panel.slot), wall.strip_depth)
-  }
-}
-
-pub fn Visit.sight(self) -> Sight {
-  claim if @mural.tiles_its_wall() {
-    every x: Int, y: Int {
-      if @mural.plan.wall.area().has(x, y) {
-        result.has(x, y) == (@mural.is_unveiled or @is_near_own_panel(x, y))
-      }
-    }
-  }
-
-  var dealt = Set<Slot>()
-  for number, panel in @mural.panels {
-    invariant every slot: Slot { dealt.has(slot) == @was_dealt(slot, number) }
-
-    if panel.artist == @member_id and panel.status is not :waiting { dealt.add(panel.slot) }
-  }
-
-  sight = Sight { wall: @mural.plan.wall, is_unveiled: @mural.is_unveiled, dealt }
-  prove if @mural.tiles_its_wall() {
-    every x: Int, y: Int { sight.is_dealt(x, y) == @is_in_own_panel(x, y) }
-  }
-
-  sight
-}
-
-// The caller has been dealt this slot's panel, which is one of the first `count`.
-spec fn Visit.was_dealt(self, slot: Slot, count: Int) -> Bool {
-  any panel in @mural.panels[..count] {
-    panel.artist == @member_id and panel.status is not :waiting and panel.slot == slot
-  }
-}
-
-spec fn Visit.is_in_own_panel(self, x: Int, y: Int) -> Bool {
-  any panel in @mural.panels {
-    panel.artist == @member_id
-      and panel.status is not :waiting
-      and @mural.plan.wall.area_of(panel.slot).has(x, y)
-  }
-}
-
-// From any cell of a panel or of its strips, a straight step of a strip's depth ends in the panel.
-pub fn Sight.has(self, x: Int, y: Int) -> Bool {
-  depth = @wall.strip_depth
-  @is_unveiled
-    or @is_dealt(x - depth, y)
-    or @is_dealt(x + depth, y)
-    or @is_dealt(x, y - depth)
-    or @is_dealt(x, y + depth)
-}
-
-fn Sight.is_dealt(self, x: Int, y: Int) -> Bool {
-  @wall.area().has(x, y) and @dealt.has(@wall.slot_at(x, y))
-}

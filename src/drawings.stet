@@ -4,12 +4,13 @@ part proofs/drawings
 
 import server/store
 import ./access { OwnPanel, Visit }
-import ./geometry { Rect, Side, Slot }
+import ./geometry { Rect, Side, Slot, is_along_edge }
 import ./lines
 import ./mural { Mural, Plan }
 import ./palette { Color, background }
 import ./picture { Picture }
 import ./refusal { Refusal }
+import ./sight { Sight, is_near_own_panel }
 
 // A drawing's key is its mural's id and its panel's number.
 pub type Drawings { pictures: store.Table<(Text, Int), Picture> = store.Table() }
@@ -50,12 +51,6 @@ pub data Strip { side: Side, neighbor: Int, picture: Picture }
 
 // What an artist sees: their finished drawing or a sketch to start from, and the strips around it.
 pub data Easel { canvas: Picture, strips: List<Strip> }
-
-// The cell is straight across one of the panel's edges, and at most `depth` cells away.
-pub spec fn is_along_edge(x: Int, y: Int, panel: Rect, depth: Int) -> Bool {
-  (panel.x <= x < panel.right() and panel.y - depth <= y < panel.bottom() + depth)
-    or (panel.y <= y < panel.bottom() and panel.x - depth <= x < panel.right() + depth)
-}
 
 pub fn Drawings.easel(self, own: OwnPanel) -> Easel {
   claim @are_the_strips(result.strips, own)
@@ -241,7 +236,7 @@ pub fn Drawings.design(self, visit: Visit) -> Picture {
 
 // The caller may see this cell, and a saved drawing has this color there.
 spec fn Drawings.show(self, visit: Visit, x: Int, y: Int, color: Color) -> Bool {
-  (visit.mural.is_unveiled or visit.is_near_own_panel(x, y))
+  (visit.mural.is_unveiled or is_near_own_panel(visit.mural, visit.member_id, x, y))
     and any number in 0..visit.mural.panels.size {
       @color_at(visit.mural_id, number, x, y) == color
     }
@@ -273,9 +268,9 @@ pub fn Drawings.view(self, visit: Visit) -> Picture {
     if @pictures.get((visit.mural_id, number)) is some(drawing) { by_slot[panel.slot] = drawing }
   }
 
-  (wall, sight) = (visit.mural.plan.wall, visit.sight())
+  (wall, in_sight) = (visit.mural.plan.wall, Sight.of(visit.mural, visit.member_id))
   Picture.of(wall.area(), (x, y) => {
-    if sight.has(x, y) { by_slot.get(wall.slot_at(x, y))?.at(x, y) } else { none }
+    if in_sight.has(x, y) { by_slot.get(wall.slot_at(x, y))?.at(x, y) } else { none }
   })
 }
 

@@ -61,6 +61,12 @@ pub fn Rect.beyond(self, side: Side, depth: Length) -> Rect {
   }
 }
 
+// The cell is straight across one of the panel's edges, and at most `depth` cells away.
+pub spec fn is_along_edge(x: Int, y: Int, panel: Rect, depth: Int) -> Bool {
+  (panel.x <= x < panel.right() and panel.y - depth <= y < panel.bottom() + depth)
+    or (panel.y <= y < panel.bottom() and panel.x - depth <= x < panel.right() + depth)
+}
+
 type GridIndex = Int where 0 <= it < max_panels_across
 
 // A panel's place on the wall, counted in panels.

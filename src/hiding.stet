@@ -1,6 +1,5 @@
 // How much of a panel its neighbors' strips leave for the unveiling.
-import ./drawings
-import ./geometry { Slot }
+import ./geometry { Slot, is_along_edge }
 import ./wall { Wall }
 
 // Doors and windows count as cells here, and a panel is taken to have a neighbor on every side.
@@ -34,7 +33,7 @@ spec fn cells_of_row_in_no_strip(wall: Wall, slot: Slot, y: Int) -> Int {
 // privacy.stet proves that another panel only shows its artist the cells along its edges.
 spec fn is_in_no_strip(wall: Wall, slot: Slot, x: Int, y: Int) -> Bool {
   every other: Slot {
-    other == slot or not drawings.is_along_edge(x, y, wall.area_of(other), wall.strip_depth)
+    other == slot or not is_along_edge(x, y, wall.area_of(other), wall.strip_depth)
   }
 }
 

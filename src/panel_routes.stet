@@ -6,7 +6,7 @@ import ./access { OwnPanel }
 import ./accounts
 import ./dealing { Status }
 import ./drawings { Easel }
-import ./geometry { Rect, Side }
+import ./geometry { Rect, Side, is_along_edge }
 import ./notation
 import ./palette { Color, Palette }
 import ./state { State, database }
@@ -47,7 +47,7 @@ pub fn easel_reply(state: State, member_id: Str, id: Str, number: Int) -> EaselR
       every x: Int, y: Int {
         if neighbor != number
             and state.drawings.color_at(id, neighbor, x, y) is some(color)
-            and drawings.is_along_edge(x, y, result.area, mural.plan.wall.strip_depth) {
+            and is_along_edge(x, y, result.area, mural.plan.wall.strip_depth) {
           any strip in result.strips { strip.shows(x, y, color, mural.plan.palette) }
         }
       }

@@ -4,6 +4,7 @@ import error
 import server/members { Members }
 import ./access
 import ./drawings
+import ./geometry { is_along_edge }
 import ./mural { Mural }
 import ./order_routes
 import ./panel_routes
@@ -12,7 +13,7 @@ import ./state { State }
 import ./unveiling_routes
 
 // Whether the viewer may know the color of this cell of this panel's drawing. It doesn't call
-// access.stet, or a slip there would change the rule too.
+// access.stet or sight.stet, or a slip there would change the rule too.
 spec fn may_see(mural: Mural, viewer: Str, number: Int, x: Int, y: Int) -> Bool {
   wall = mural.plan.wall
   if mural.is_unveiled {
@@ -22,7 +23,7 @@ spec fn may_see(mural: Mural, viewer: Str, number: Int, x: Int, y: Int) -> Bool 
   any at, own in mural.panels {
     own.artist == viewer
       and own.status is not :waiting
-      and (at == number or drawings.is_along_edge(x, y, wall.area_of(own.slot), wall.strip_depth))
+      and (at == number or is_along_edge(x, y, wall.area_of(own.slot), wall.strip_depth))
   }
 }
 

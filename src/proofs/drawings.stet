@@ -131,7 +131,7 @@ pub proof fn same_sights_make_the_same_wall(
 
   require first.are_seen_in(a, visit), second.are_seen_in(b, visit)
   require every number: Int, x: Int, y: Int {
-    if visit.mural.is_unveiled or visit.is_near_own_panel(x, y) {
+    if visit.mural.is_unveiled or is_near_own_panel(visit.mural, visit.member_id, x, y) {
       first.color_at(id, number, x, y) == second.color_at(id, number, x, y)
     }
   }
