@@ -36,18 +36,21 @@ pub fn Visit.permit_organizing(self, people: Members) {
   if not @may_organize(people) { fail Refusal.not_organizer.error() }
 }
 
-// The names of the artists who still have to ask before the caller may unveil the wall, in the
-// order of their lowest panels. Until it's finished, an artist can't even ask.
-pub fn Visit.unveiling_waits_for(self, people: Members) -> List<Text> {
+// Until the wall is finished, an artist can't even ask.
+pub fn Visit.permit_asking_to_unveil(self, people: Members) {
   claim succeeds == (@mural.is_finished() or @may_organize(people))
-  claim if succeeds {
-    result.is_empty()
-      == (@mural.is_unveiled or @may_organize(people) or every panel in @mural.panels {
-        not @needs_ask_from(panel.artist) or people.get(panel.artist) is none
-      })
-  }
 
   if not @mural.is_finished() { @permit_organizing(people) }
+}
+
+// The names of the artists who still have to ask before the caller may unveil the wall, in the
+// order of their lowest panels.
+pub fn Visit.unveiling_waits_for(self, people: Members) -> List<Text> {
+  claim result.is_empty()
+    == (@mural.is_unveiled or @may_organize(people) or every panel in @mural.panels {
+      not @needs_ask_from(panel.artist) or people.get(panel.artist) is none
+    })
+
   if @mural.is_unveiled or @may_organize(people) { return [] }
 
   var names = List<Text>()

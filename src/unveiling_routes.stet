@@ -51,7 +51,9 @@ fn unveil(caller: SignedIn<Text>, request: Request, id: Str) -> Response {
 
 // Returns the names of those who still have to ask. If there are none, the wall is now unveiled.
 pub fn ask_to_unveil(edit state: State, people: Members, member_id: Str, id: Str) -> List<Text> {
-  waiting_for = access.visit(state, member_id, id).unveiling_waits_for(people)
+  visit = access.visit(state, member_id, id)
+  visit.permit_asking_to_unveil(people)
+  waiting_for = visit.unveiling_waits_for(people)
   state.edit_mural(id, mural => {
     if waiting_for.is_empty() { mural.unveil() } else { mural.record_ask(member_id) }
   })
