@@ -193,6 +193,35 @@ pub fn Drawings.add(edit self, own: OwnPanel, drawing: Picture) {
   @pictures.insert((own.mural_id, own.number), drawing)
 }
 
+// The mural's saved drawings, by the slots of their panels.
+fn Drawings.by_slot(self, visit: Visit) -> Map<Slot, Picture> {
+  spec panels = visit.mural.panels
+  spec is_in_order = @agree_with(visit.mural_id, visit.mural)
+  claim every slot, _ in result {
+    any panel in panels { panel.slot == slot }
+  }
+
+  claim if is_in_order {
+    every number, panel in panels { result.get(panel.slot) == @saved(visit.mural_id, number) }
+  }
+
+  var found = Map<Slot, Picture>()
+  for number, panel in visit.mural.panels {
+    invariant found.size <= number
+    invariant every slot, _ in found {
+      any done in 0..number { panels[done].slot == slot }
+    }
+
+    invariant if is_in_order {
+      every done in 0..number { found.get(panels[done].slot) == @saved(visit.mural_id, done) }
+    }
+
+    if @pictures.get((visit.mural_id, number)) is some(drawing) { found[panel.slot] = drawing }
+  }
+
+  found
+}
+
 spec fn Drawings.are_all_in(self, design: Picture, mural_id: Str, mural: Mural) -> Bool {
   every number, panel in mural.panels {
     @pictures.row((mural_id, number)) is some(drawing) and every x: Int, y: Int {
@@ -215,18 +244,7 @@ pub fn Drawings.design(self, visit: Visit) -> Picture {
 
   if not visit.mural.is_unveiled { fail Refusal.not_unveiled.error() }
 
-  var by_slot = Map<Slot, Picture>()
-  for number, panel in visit.mural.panels {
-    invariant by_slot.size <= number
-    invariant if is_in_order {
-      every done in 0..number {
-        by_slot.get(visit.mural.panels[done].slot) == @pictures.row((visit.mural_id, done))
-      }
-    }
-
-    by_slot[panel.slot] = @pictures.get((visit.mural_id, number)) else panic("a drawing is missing")
-  }
-
+  by_slot = @by_slot(visit)
   wall = visit.mural.plan.wall
   Picture.of(wall.area(), (x, y) => {
     if not wall.is_paintable(x, y) { return none }
@@ -252,22 +270,7 @@ pub fn Drawings.view(self, visit: Visit) -> Picture {
   spec is_in_order = @agree_with(visit.mural_id, visit.mural)
   claim if is_in_order { @are_seen_in(result, visit) }
 
-  var by_slot = Map<Slot, Picture>()
-  for number, panel in visit.mural.panels {
-    invariant by_slot.size <= number
-    invariant every slot, _ in by_slot {
-      any done in 0..number { visit.mural.panels[done].slot == slot }
-    }
-
-    invariant if is_in_order {
-      every done in 0..number {
-        by_slot.get(visit.mural.panels[done].slot) == @pictures.row((visit.mural_id, done))
-      }
-    }
-
-    if @pictures.get((visit.mural_id, number)) is some(drawing) { by_slot[panel.slot] = drawing }
-  }
-
+  by_slot = @by_slot(visit)
   (wall, in_sight) = (visit.mural.plan.wall, Sight.of(visit.mural, visit.member_id))
   Picture.of(wall.area(), (x, y) => {
     if in_sight.has(x, y) { by_slot.get(wall.slot_at(x, y))?.at(x, y) } else { none }
