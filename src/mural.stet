@@ -5,6 +5,7 @@ import ./dealing { Panel }
 import ./geometry { Side, Slot }
 import ./palette { Palette }
 import ./refusal { Refusal }
+import ./sharing
 import ./wall { Wall }
 
 pub type Title = Text where 1 <= it.char_count() <= 200, "must have 1 to 200 characters"
@@ -65,7 +66,7 @@ pub fn Mural.new(take plan: Plan, slots: [Slot], artists: [Text]) -> Mural {
   proved require plan.wall.is_tiled_by(slots)
   claim result.plan == old plan and result.tiles_its_wall()
 
-  var panels = dealing.assign(slots, artists)
+  var panels = sharing.assign(slots, artists)
   dealing.deal_wave(edit panels)
   Mural { plan, panels, wave: 1 }
 }
@@ -100,7 +101,7 @@ pub fn Mural.finish(edit self, number: Int) {
 pub fn Mural.hand_over(edit self, number: Int, artist: Str) {
   panel = @panel(number)
   if panel.status is :finished { fail Refusal.already_finished.error() }
-  if dealing.has_panel_beside(@panels, artist, panel.slot) { fail Refusal.has_neighbor.error() }
+  if sharing.has_panel_beside(@panels, artist, panel.slot) { fail Refusal.has_neighbor.error() }
   @panels[number].artist = artist
 }
 

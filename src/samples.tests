@@ -1,7 +1,7 @@
-// Small murals for the other tests.
+// Small murals and walls for the other tests.
 import random { Rng }
 import ./cans { Can }
-import ./geometry { Rect }
+import ./geometry { Rect, Slot }
 import ./mural { Mural, Plan }
 import ./palette { Paint, Palette }
 import ./picture { Picture }
@@ -91,3 +91,28 @@ fn random_wall(edit rng: Rng) -> Wall {
 
   Wall { columns, rows, panel_width, panel_height, strip_depth, openings }
 }
+
+// The slots of a wall that's drawn with an "o" for each panel and a space for each gap.
+pub fn slots_of(rows: [Str]) -> List<Slot> {
+  var slots = List<Slot>()
+  for row, marks in rows {
+    for column, mark in marks.bytes {
+      if mark == 'o' { slots.push(Slot { column, row }) }
+    }
+  }
+
+  slots
+}
+
+pub fn slots_around(gaps: [Bool], columns: Int) -> List<Slot> {
+  var slots = List<Slot>()
+  for at, is_gap in gaps {
+    if not is_gap { slots.push(Slot { column: at % columns, row: at / columns }) }
+  }
+
+  slots
+}
+
+pub type ArtistCount = Int where 2 <= it <= 6
+
+pub fn numbered_artists(count: Size) -> List<Text> { List.filled_by(count, at => "{at}") }

@@ -1,12 +1,54 @@
-// Evens out the artists' shares of a new wall, by trading panels between two of them at a time.
-//
-// Two artists' panels fall into patches, within which each is joined to the next by an edge. The
-// two alternate across a patch, so they can only trade by swapping all of it.
-import ./dealing { Panel, keeps_artists_apart }
+// Who draws each panel of a new wall. The artists take turns, and then trade to even their shares.
+import ./dealing { Panel }
+import ./geometry { Slot }
+
+pub fn has_panel_beside(panels: [Panel], artist: Str, slot: Slot) -> Bool {
+  panels.any(panel => panel.slot.touches(slot) and panel.artist == artist)
+}
+
+spec fn keeps_artists_apart(panels: [Panel]) -> Bool {
+  every a in panels {
+    every b in panels {
+      if a.slot.touches(b.slot) { a.artist != b.artist }
+    }
+  }
+}
+
+// Gives each slot to the least busy artist who has none of its neighbors, taking turns in a tie.
+// The slots come in reading order, so at most two of a slot's neighbors are taken before it. Gaps
+// in the wall can leave the shares uneven, so the artists then trade.
+pub fn assign(slots: [Slot], artists: [Text]) -> List<Panel> {
+  require artists.size >= 2
+  claim result.size == slots.size
+  claim every at, panel in result { panel.slot == slots[at] and panel.status is :waiting }
+  claim keeps_artists_apart(result)
+
+  var panels = List<Panel>(), loads = List.filled(artists.size, 0), next_in_turn = 0
+  for slot in slots {
+    var chosen: Int? = none
+    for step in 0..artists.size {
+      at = (next_in_turn + step) % artists.size
+
+      // Two artists have to keep to a checkerboard, or they could be out of step where they meet
+      // again beyond a window.
+      if artists.size == 2 and at != (slot.column + slot.row) % 2 { continue }
+      if chosen is some(best) and loads[best] <= loads[at] { continue }
+      if not has_panel_beside(panels, artists[at], slot) { chosen = at }
+    }
+
+    least_busy = chosen else panic("every artist has a neighboring panel")
+    loads[least_busy] += 1
+    next_in_turn = least_busy + 1
+    panels.push(Panel { slot, artist: artists[least_busy] })
+  }
+
+  even_out(edit panels, artists)
+  panels
+}
 
 // Trades until no two artists could bring their shares any closer. That has to come, since each
 // trade lowers the sum of the shares' squares.
-pub fn even_out(edit panels: [Panel], artists: [Text]) {
+fn even_out(edit panels: [Panel], artists: [Text]) {
   proved require keeps_artists_apart(panels)
   claim keeps_artists_apart(panels) and differ_only_in_artists(old panels, panels)
 
@@ -30,6 +72,9 @@ fn trade_once(edit panels: [Panel], artists: [Text]) -> Bool {
 }
 
 // Brings two artists' shares as close as they can be. Returns false if they already were.
+//
+// Their panels fall into patches, within which each is joined to the next by an edge. The two
+// alternate across a patch, so they can only trade by swapping all of it.
 fn trade(edit panels: [Panel], first: Str, second: Str) -> Bool {
   proved require keeps_artists_apart(panels)
   claim keeps_artists_apart(panels) and differ_only_in_artists(old panels, panels)
