@@ -253,7 +253,7 @@ pub fn Drawings.design(self, visit: Visit) -> Picture {
 }
 
 // The caller may see this cell, and a saved drawing has this color there.
-spec fn Drawings.show(self, visit: Visit, x: Int, y: Int, color: Color) -> Bool {
+spec fn Drawings.has_visible_color(self, visit: Visit, x: Int, y: Int, color: Color) -> Bool {
   (visit.mural.is_unveiled or is_near_own_panel(visit.mural, visit.member_id, x, y))
     and any number in 0..visit.mural.panels.size {
       @color_at(visit.mural_id, number, x, y) == color
@@ -261,8 +261,9 @@ spec fn Drawings.show(self, visit: Visit, x: Int, y: Int, color: Color) -> Bool 
 }
 
 pub spec fn Drawings.are_seen_in(self, view: Picture, visit: Visit) -> Bool {
-  view.area == visit.mural.plan.wall.area()
-    and every x: Int, y: Int, color: Color { (view.at(x, y) == color) == @show(visit, x, y, color) }
+  view.area == visit.mural.plan.wall.area() and every x: Int, y: Int, color: Color {
+    (view.at(x, y) == color) == @has_visible_color(visit, x, y, color)
+  }
 }
 
 // The whole wall, with a color in each cell that has been drawn and that the caller may see.

@@ -6,7 +6,7 @@ import ./mural { Mural }
 import ./paint
 import ./palette { Paint, Palette }
 import ./picture { Picture }
-import ./pots { Share }
+import ./pots { Kit }
 import ./supplies { Supplies, Terms }
 
 pub data ColorOrder {
@@ -84,10 +84,10 @@ pub fn work_out(design: Picture, mural: Mural, supplies: Supplies, people: Membe
 
   palette = mural.plan.palette
   counts = paint.count(design, mural.plan)
-  shares = pots.share_out(design, mural, supplies)
-  artists = shares.map(share => describe(share, palette, people))
+  kits = pots.kits_for(design, mural, supplies)
+  artists = kits.map(kit => describe(kit, palette, people))
   colors = List.filled_by(palette.size, color => {
-    needed_ml = shares.sum(share => share.pots_ml[color])
+    needed_ml = kits.sum(kit => kit.pots_ml[color])
     prove needed_ml == artists.sum(entry => entry.ml_of(palette[color].symbol))
     buy(palette[color], counts[color], needed_ml, supplies.terms_for(palette[color].symbol))
   })
@@ -114,15 +114,15 @@ fn buy(color: Paint, cells: Int, needed_ml: Int, terms: Terms) -> ColorOrder {
   }
 }
 
-fn describe(share: Share, palette: Palette, people: Members) -> ArtistOrder {
-  proved require share.pots_ml.size == palette.size and share.pots_ml.all(ml => ml >= 0)
-  claim result.panels == share.panels
-  claim every color, ml in share.pots_ml { result.ml_of(palette[color].symbol) == ml }
+fn describe(kit: Kit, palette: Palette, people: Members) -> ArtistOrder {
+  proved require kit.pots_ml.size == palette.size and kit.pots_ml.all(ml => ml >= 0)
+  claim result.panels == kit.panels
+  claim every color, ml in kit.pots_ml { result.ml_of(palette[color].symbol) == ml }
 
-  var entry = ArtistOrder { name: people.get(share.artist)?.name, panels: share.panels, pots: [] }
-  for color, ml in share.pots_ml {
-    invariant entry.panels == share.panels and every other in 0..palette.size {
-      entry.ml_of(palette[other].symbol) == if other < color { share.pots_ml[other] } else { 0 }
+  var entry = ArtistOrder { name: people.get(kit.artist)?.name, panels: kit.panels, pots: [] }
+  for color, ml in kit.pots_ml {
+    invariant entry.panels == kit.panels and every other in 0..palette.size {
+      entry.ml_of(palette[other].symbol) == if other < color { kit.pots_ml[other] } else { 0 }
     }
 
     if ml > 0 { entry.pots.push(Pot { symbol: palette[color].symbol, ml }) }

@@ -1,4 +1,4 @@
-// Each artist's share of the wall, and the pots of paint that it takes.
+// The pots of paint that each artist needs for their panels.
 import ./mural { Mural }
 import ./paint
 import ./palette { background }
@@ -6,7 +6,7 @@ import ./picture { Picture }
 import ./supplies { Supplies }
 
 // An artist's panels, and the size of their pot of each color, in the palette's order.
-pub data Share { artist: Text, panels: List<Int>, pots_ml: List<Int> }
+pub data Kit { artist: Text, panels: List<Int>, pots_ml: List<Int> }
 
 // The cells that one panel has of this color, counted once for each coat, with any base coats.
 pub spec fn work_in(
@@ -45,7 +45,7 @@ pub spec fn is_just_enough(
   covers(ml, work, coverage, supplies) and not covers(ml - 1, work, coverage, supplies)
 }
 
-pub spec fn Share.is_right(self, design: Picture, mural: Mural, supplies: Supplies) -> Bool {
+pub spec fn Kit.is_right(self, design: Picture, mural: Mural, supplies: Supplies) -> Bool {
   mural.are_panels_of(@panels, @artist)
     and @pots_ml.size == mural.plan.palette.size
     and every color, ml in @pots_ml {
@@ -53,18 +53,18 @@ pub spec fn Share.is_right(self, design: Picture, mural: Mural, supplies: Suppli
     }
 }
 
-// Returns the shares in the order of their lowest panels.
-pub fn share_out(design: Picture, mural: Mural, supplies: Supplies) -> List<Share> {
+// Returns a kit for each artist, in the order of their lowest panels.
+pub fn kits_for(design: Picture, mural: Mural, supplies: Supplies) -> List<Kit> {
   proved require design.fits(mural.plan.wall)
-  claim every share in result { share.is_right(design, mural, supplies) }
-  claim every panel in mural.panels { result.any(share => share.artist == panel.artist) }
+  claim every kit in result { kit.is_right(design, mural, supplies) }
+  claim every panel in mural.panels { result.any(kit => kit.artist == panel.artist) }
 
   Set.of(mural.panels.map(panel => panel.artist))
     .keys()
-    .map(artist => share_of(artist, design, mural, supplies))
+    .map(artist => kit_of(artist, design, mural, supplies))
 }
 
-fn share_of(artist: Str, design: Picture, mural: Mural, supplies: Supplies) -> Share {
+fn kit_of(artist: Str, design: Picture, mural: Mural, supplies: Supplies) -> Kit {
   proved require design.fits(mural.plan.wall)
   claim result.artist == artist and result.is_right(design, mural, supplies)
 
@@ -85,7 +85,7 @@ fn share_of(artist: Str, design: Picture, mural: Mural, supplies: Supplies) -> S
     pot_ml(work[color], supplies.terms_for(palette[color].symbol).coverage, supplies)
   })
 
-  Share { artist, panels, pots_ml }
+  Kit { artist, panels, pots_ml }
 }
 
 fn coated_cells(design: Picture, mural: Mural, supplies: Supplies, number: Int) -> List<Int> {

@@ -8,9 +8,9 @@ test "a pot is rounded up once, for all of an artist's panels" {
   mural = samples.mural_of(samples.plan(3, 1), ["ann", "bo"])
   design = samples.drawn(0, 0, [".........", ".........", "........."])
   supplies = Supplies { ..samples.supplies(), cell_mm: 100, coats: 1, spare_percent: 0 }
-  expect share_out(design, mural, supplies) == [
-    Share { artist: "ann", panels: [0, 2], pots_ml: [23, 0, 0] },
-    Share { artist: "bo", panels: [1], pots_ml: [12, 0, 0] },
+  expect kits_for(design, mural, supplies) == [
+    Kit { artist: "ann", panels: [0, 2], pots_ml: [23, 0, 0] },
+    Kit { artist: "bo", panels: [1], pots_ml: [12, 0, 0] },
   ]
 }
 
@@ -19,8 +19,7 @@ test "base coats go under every color, but not on a door" {
     samples.mural_of(samples.plan(2, 1, [Rect { x: 5, y: 0, width: 1, height: 3 }]), ["ann", "bo"])
   design = samples.drawn(0, 0, ["rrrrr#", "rrrbb#", "rrrbb#"])
   supplies = Supplies { ..samples.supplies(), cell_mm: 1000, coats: 0, base_coats: 2 }
-  expect share_out(design, mural, supplies).map(share => share.pots_ml)
-    == [[2475, 0, 0], [1650, 0, 0]]
+  expect kits_for(design, mural, supplies).map(kit => kit.pots_ml) == [[2475, 0, 0], [1650, 0, 0]]
 }
 
 test "the least speck takes a milliliter, and an exact amount takes no more" {
@@ -91,15 +90,15 @@ test "each pot is the least that covers its artist's cells" (seed: u64) {
   var rng = random.new(seed)
   mural = samples.random_mural(edit rng) else return
   (design, supplies) = (random_design(edit rng, mural), random_supplies(edit rng))
-  shares = share_out(design, mural, supplies)
-  expect shares.map(share => share.panels[0]).is_sorted()
-  expect Set.of(shares.map(share => share.artist)).size == shares.size
-  expect shares.flat_map(share => share.panels).sorted()
+  kits = kits_for(design, mural, supplies)
+  expect kits.map(kit => kit.panels[0]).is_sorted()
+  expect Set.of(kits.map(kit => kit.artist)).size == kits.size
+  expect kits.flat_map(kit => kit.panels).sorted()
     == List.filled_by(mural.panels.size, number => number)
-  for share in shares {
-    expect share.panels.is_sorted()
-    expect share.panels.all(number => mural.panels[number].artist == share.artist)
-    expect share.pots_ml
-      == List.filled_by(3, color => slow_pot_ml(design, mural, supplies, share.artist, color))
+  for kit in kits {
+    expect kit.panels.is_sorted()
+    expect kit.panels.all(number => mural.panels[number].artist == kit.artist)
+    expect kit.pots_ml
+      == List.filled_by(3, color => slow_pot_ml(design, mural, supplies, kit.artist, color))
   }
 }

@@ -58,7 +58,7 @@ pub fn a_panel_shows_nothing_hidden(
 
   proof if access.visit(first, viewer, id) returns visit {
     if visit.own_panel(number) returns own {
-      drawings.same_edges_make_the_same_view(first.drawings, second.drawings, own)
+      drawings.same_edges_make_the_same_easel(first.drawings, second.drawings, own)
     }
   }
 
@@ -81,7 +81,7 @@ pub fn a_refused_drawing_shows_nothing_hidden(
 
   proof if access.visit(first, viewer, id) returns visit {
     if visit.own_panel(number) returns own {
-      drawings.same_edges_make_the_same_view(first.drawings, second.drawings, own)
+      drawings.same_edges_make_the_same_easel(first.drawings, second.drawings, own)
     }
   }
 

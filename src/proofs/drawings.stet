@@ -54,7 +54,7 @@ proof fn lines_meet_at_corners(drawings: Drawings, own: OwnPanel) {
 
 // The rest are for privacy.stet.
 
-pub proof fn same_edges_make_the_same_view(first: Drawings, second: Drawings, own: OwnPanel) {
+pub proof fn same_edges_make_the_same_easel(first: Drawings, second: Drawings, own: OwnPanel) {
   spec id = own.mural_id
 
   require first.agree_with(id, own.mural), second.agree_with(id, own.mural)
@@ -139,12 +139,12 @@ pub proof fn same_sights_make_the_same_wall(
   claim identical(a, b)
 
   prove every x: Int, y: Int, color: Color {
-    first.show(visit, x, y, color) == second.show(visit, x, y, color)
+    first.has_visible_color(visit, x, y, color) == second.has_visible_color(visit, x, y, color)
   }
 
   prove every x: Int, y: Int { picture.agree_at(a, b, x, y) } by {
-    if a.at(x, y) is some(color) { prove first.show(visit, x, y, color) }
-    if b.at(x, y) is some(color) { prove second.show(visit, x, y, color) }
+    if a.at(x, y) is some(color) { prove first.has_visible_color(visit, x, y, color) }
+    if b.at(x, y) is some(color) { prove second.has_visible_color(visit, x, y, color) }
   }
 }
 
@@ -168,7 +168,7 @@ pub proof fn unveiled_view_is_the_design(
 
   prove every x: Int, y: Int { picture.agree_at(view, design, x, y) } by {
     if view.at(x, y) is some(color) {
-      prove drawings.show(visit, x, y, color) and design.at(x, y) == color
+      prove drawings.has_visible_color(visit, x, y, color) and design.at(x, y) == color
     }
 
     if design.at(x, y) is some(color) {
@@ -176,7 +176,7 @@ pub proof fn unveiled_view_is_the_design(
         if wall.area_of(panel.slot).has(x, y) { drawings.color_at(id, number, x, y) == color }
       }
 
-      prove drawings.show(visit, x, y, color)
+      prove drawings.has_visible_color(visit, x, y, color)
     }
   }
 }
