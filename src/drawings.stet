@@ -8,20 +8,20 @@ import ./geometry { Rect, Side, Slot, is_along_edge }
 import ./lines
 import ./mural { Mural, Plan }
 import ./palette { Color, background }
-import ./picture { Picture }
+import ./raster { Raster }
 import ./refusal { Refusal }
 import ./sight { Sight, is_near_own_panel }
 
 // A drawing's key is its mural's id and its panel's number.
-pub type Drawings { pictures: store.Table<(Text, Int), Picture> = store.Table() }
-pub Drawings is store.Tables
+pub type Drawings { rasters: store.Table<(Text, Int), Raster> = store.Table() }
+pub Drawings is store.Tables { rasters as "pictures" }  // Saved data has this name for the table.
 
 pub fn Drawings.new() -> Drawings { Drawings {} }
 
 // The saved drawings are those of the mural's finished panels, and each one fills its panel.
 pub spec fn Drawings.agree_with(self, mural_id: Str, mural: Mural) -> Bool {
   mural.tiles_its_wall() and every number, panel in mural.panels {
-    match @pictures.row((mural_id, number)) {
+    match @rasters.row((mural_id, number)) {
       some(drawing) => panel.status is :finished and fills(drawing, mural.plan, panel.slot)
       none => panel.status is not :finished
     }
@@ -29,28 +29,28 @@ pub spec fn Drawings.agree_with(self, mural_id: Str, mural: Mural) -> Bool {
 }
 
 pub spec fn Drawings.has_none_for(self, mural_id: Str) -> Bool {
-  every number: Int { @pictures.row((mural_id, number)) is none }
+  every number: Int { @rasters.row((mural_id, number)) is none }
 }
 
-pub spec fn Drawings.saved(self, mural_id: Str, number: Int) -> Picture? {
-  @pictures.row((mural_id, number))
+pub spec fn Drawings.saved(self, mural_id: Str, number: Int) -> Raster? {
+  @rasters.row((mural_id, number))
 }
 
 pub spec fn Drawings.color_at(self, mural_id: Str, number: Int, x: Int, y: Int) -> Color? {
   @saved(mural_id, number)?.at(x, y)
 }
 
-pub spec fn fills(drawing: Picture, plan: Plan, slot: Slot) -> Bool {
+pub spec fn fills(drawing: Raster, plan: Plan, slot: Slot) -> Bool {
   drawing.area == plan.wall.area_of(slot)
     and drawing.fits(plan.wall)
     and drawing.keeps_to(plan.palette)
 }
 
 // The edge of a finished neighbor, which is on this side of the artist's own panel.
-pub data Strip { side: Side, neighbor: Int, picture: Picture }
+pub data Strip { side: Side, neighbor: Int, raster: Raster }
 
 // What an artist sees: their finished drawing or a sketch to start from, and the strips around it.
-pub data Easel { canvas: Picture, strips: List<Strip> }
+pub data Easel { canvas: Raster, strips: List<Strip> }
 
 pub fn Drawings.easel(self, own: OwnPanel) -> Easel {
   claim @are_the_strips(result.strips, own)
@@ -60,21 +60,21 @@ pub fn Drawings.easel(self, own: OwnPanel) -> Easel {
         if neighbor != own.number
             and @color_at(own.mural_id, neighbor, x, y) is some(color)
             and is_along_edge(x, y, own.area(), own.mural.plan.wall.strip_depth) {
-          any strip in result.strips { strip.picture.at(x, y) == color }
+          any strip in result.strips { strip.raster.at(x, y) == color }
         }
       }
     }
   }
 
   // The canvas tells the artist nothing that the strips don't.
-  claim result.canvas == match @pictures.row((own.mural_id, own.number)) {
+  claim result.canvas == match @rasters.row((own.mural_id, own.number)) {
     some(drawing) => drawing
-    none => lines.sketch(own.mural.plan.wall, own.area(), pictures_of(result.strips))
+    none => lines.sketch(own.mural.plan.wall, own.area(), rasters_of(result.strips))
   }
 
   strips = @strips(own)
-  canvas = @pictures.get((own.mural_id, own.number))
-    else lines.sketch(own.mural.plan.wall, own.area(), pictures_of(strips))
+  canvas = @rasters.get((own.mural_id, own.number))
+    else lines.sketch(own.mural.plan.wall, own.area(), rasters_of(strips))
   Easel { canvas, strips }
 }
 
@@ -86,12 +86,12 @@ spec fn Drawings.are_the_strips(self, strips: [Strip], own: OwnPanel) -> Bool {
 
 // The strip lies along the panel's edge, and each of its cells is the neighbor's at that place.
 spec fn Drawings.is_only_an_edge(self, strip: Strip, own: OwnPanel) -> Bool {
-  shown = strip.picture
+  shown = strip.raster
   if not (0 <= strip.neighbor < own.mural.panels.size) or strip.neighbor == own.number {
     return false
   }
 
-  @pictures.row((own.mural_id, strip.neighbor)) is some(drawing) and every x: Int, y: Int {
+  @rasters.row((own.mural_id, strip.neighbor)) is some(drawing) and every x: Int, y: Int {
     if shown.area.has(x, y) {
       is_along_edge(x, y, own.area(), own.mural.plan.wall.strip_depth)
         and shown.at(x, y) == drawing.at(x, y)
@@ -105,10 +105,10 @@ spec fn Drawings.shows_every_edge(self, strips: [Strip], own: OwnPanel) -> Bool 
   every number, panel in own.mural.panels {
     every x: Int, y: Int {
       if number != own.number
-          and @pictures.row((own.mural_id, number)) is not none
+          and @rasters.row((own.mural_id, number)) is not none
           and wall.area_of(panel.slot).has(x, y)
           and is_along_edge(x, y, own.area(), wall.strip_depth) {
-        any strip in strips { strip.neighbor == number and strip.picture.area.has(x, y) }
+        any strip in strips { strip.neighbor == number and strip.raster.area.has(x, y) }
       }
     }
   }
@@ -124,18 +124,18 @@ fn Drawings.strip(self, own: OwnPanel, side: Side) -> Strip? {
   claim if result is some(strip) { @is_only_an_edge(strip, own) }
 
   neighbor = try own.mural.neighbor_of(own.number, side)
-  drawing = try @pictures.get((own.mural_id, neighbor))
+  drawing = try @rasters.get((own.mural_id, neighbor))
   edge = own.area().beyond(side, own.mural.plan.wall.strip_depth)
-  Strip { side, neighbor, picture: Picture.of(edge, (x, y) => drawing.at(x, y)) }
+  Strip { side, neighbor, raster: Raster.of(edge, (x, y) => drawing.at(x, y)) }
 }
 
-fn pictures_of(strips: [Strip]) -> List<Picture> { strips.map(strip => strip.picture) }
+fn rasters_of(strips: [Strip]) -> List<Raster> { strips.map(strip => strip.raster) }
 
 // Another artist's saved drawing has this color in this cell of the wall.
 spec fn Drawings.has_color(self, own: OwnPanel, x: Int, y: Int, color: Color) -> Bool {
   any number in 0..own.mural.panels.size {
     number != own.number
-      and @pictures.row((own.mural_id, number)) is some(drawing)
+      and @rasters.row((own.mural_id, number)) is some(drawing)
       and drawing.at(x, y) == color
   }
 }
@@ -149,7 +149,7 @@ spec fn Drawings.line_reaches(self, own: OwnPanel, x: Int, y: Int, line: Color) 
       or @has_color(own, x - 1, y, line))
 }
 
-spec fn Drawings.are_continued_by(self, own: OwnPanel, drawing: Picture) -> Bool {
+spec fn Drawings.are_continued_by(self, own: OwnPanel, drawing: Raster) -> Bool {
   every x: Int, y: Int, line: Color {
     if drawing.at(x, y) is some(color) and @line_reaches(own, x, y, line) {
       @line_reaches(own, x, y, color)
@@ -161,7 +161,7 @@ spec fn is_corner(x: Int, y: Int, area: Rect) -> Bool {
   (x == area.x or x == area.right() - 1) and (y == area.y or y == area.bottom() - 1)
 }
 
-pub fn Drawings.add(edit self, own: OwnPanel, drawing: Picture) {
+pub fn Drawings.add(edit self, own: OwnPanel, drawing: Raster) {
   spec wall = own.mural.plan.wall
   spec is_in_order = (old self).agree_with(own.mural_id, own.mural)
   proved require fills(drawing, own.mural.plan, own.mural.panels[own.number].slot)
@@ -176,9 +176,9 @@ pub fn Drawings.add(edit self, own: OwnPanel, drawing: Picture) {
     }
   }
 
-  claim succeeds == lines.continues(drawing, pictures_of((old self).strips(own)))
-  claim if succeeds { @pictures.row((own.mural_id, own.number)) == drawing }
-  claim @pictures.differs_only_at(old @pictures, (own.mural_id, own.number))
+  claim succeeds == lines.continues(drawing, rasters_of((old self).strips(own)))
+  claim if succeeds { @rasters.row((own.mural_id, own.number)) == drawing }
+  claim @rasters.differs_only_at(old @rasters, (own.mural_id, own.number))
 
   strips = @strips(own)
   proof if is_in_order {
@@ -186,15 +186,15 @@ pub fn Drawings.add(edit self, own: OwnPanel, drawing: Picture) {
     lines_meet_at_corners(self, own)
   }
 
-  if lines.first_break(drawing, pictures_of(strips)) is some((x, y)) {
+  if lines.first_break(drawing, rasters_of(strips)) is some((x, y)) {
     fail Refusal.line_not_continued.at_cell(x - drawing.area.x, y - drawing.area.y)
   }
 
-  @pictures.insert((own.mural_id, own.number), drawing)
+  @rasters.insert((own.mural_id, own.number), drawing)
 }
 
 // The mural's saved drawings, by the slots of their panels.
-fn Drawings.by_slot(self, visit: Visit) -> Map<Slot, Picture> {
+fn Drawings.by_slot(self, visit: Visit) -> Map<Slot, Raster> {
   spec panels = visit.mural.panels
   spec is_in_order = @agree_with(visit.mural_id, visit.mural)
   claim every slot, _ in result {
@@ -205,7 +205,7 @@ fn Drawings.by_slot(self, visit: Visit) -> Map<Slot, Picture> {
     every number, panel in panels { result.get(panel.slot) == @saved(visit.mural_id, number) }
   }
 
-  var found = Map<Slot, Picture>()
+  var found = Map<Slot, Raster>()
   for number, panel in visit.mural.panels {
     invariant found.size <= number
     invariant every slot, _ in found {
@@ -216,22 +216,22 @@ fn Drawings.by_slot(self, visit: Visit) -> Map<Slot, Picture> {
       every done in 0..number { found.get(panels[done].slot) == @saved(visit.mural_id, done) }
     }
 
-    if @pictures.get((visit.mural_id, number)) is some(drawing) { found[panel.slot] = drawing }
+    if @rasters.get((visit.mural_id, number)) is some(drawing) { found[panel.slot] = drawing }
   }
 
   found
 }
 
-spec fn Drawings.are_all_in(self, design: Picture, mural_id: Str, mural: Mural) -> Bool {
+spec fn Drawings.are_all_in(self, design: Raster, mural_id: Str, mural: Mural) -> Bool {
   every number, panel in mural.panels {
-    @pictures.row((mural_id, number)) is some(drawing) and every x: Int, y: Int {
+    @rasters.row((mural_id, number)) is some(drawing) and every x: Int, y: Int {
       if mural.plan.wall.area_of(panel.slot).has(x, y) { design.at(x, y) == drawing.at(x, y) }
     }
   }
 }
 
 // Joins the drawings into the whole wall.
-pub fn Drawings.design(self, visit: Visit) -> Picture {
+pub fn Drawings.design(self, visit: Visit) -> Raster {
   claim succeeds == visit.mural.is_unveiled
   claim if fails refusal { identical(refusal, Refusal.not_unveiled.error()) }
   claim if succeeds {
@@ -246,7 +246,7 @@ pub fn Drawings.design(self, visit: Visit) -> Picture {
 
   by_slot = @by_slot(visit)
   wall = visit.mural.plan.wall
-  Picture.of(wall.area(), (x, y) => {
+  Raster.of(wall.area(), (x, y) => {
     if not wall.is_paintable(x, y) { return none }
     some(by_slot.get(wall.slot_at(x, y))?.at(x, y) else panic("a paintable cell has no color"))
   })
@@ -260,29 +260,29 @@ spec fn Drawings.has_visible_color(self, visit: Visit, x: Int, y: Int, color: Co
     }
 }
 
-pub spec fn Drawings.are_seen_in(self, view: Picture, visit: Visit) -> Bool {
+pub spec fn Drawings.are_seen_in(self, view: Raster, visit: Visit) -> Bool {
   view.area == visit.mural.plan.wall.area() and every x: Int, y: Int, color: Color {
     (view.at(x, y) == color) == @has_visible_color(visit, x, y, color)
   }
 }
 
 // The whole wall, with a color in each cell that has been drawn and that the caller may see.
-pub fn Drawings.view(self, visit: Visit) -> Picture {
+pub fn Drawings.view(self, visit: Visit) -> Raster {
   spec is_in_order = @agree_with(visit.mural_id, visit.mural)
   claim if is_in_order { @are_seen_in(result, visit) }
 
   by_slot = @by_slot(visit)
   (wall, in_sight) = (visit.mural.plan.wall, Sight.of(visit.mural, visit.member_id))
-  Picture.of(wall.area(), (x, y) => {
+  Raster.of(wall.area(), (x, y) => {
     if in_sight.has(x, y) { by_slot.get(wall.slot_at(x, y))?.at(x, y) } else { none }
   })
 }
 
 pub fn Drawings.remove_mural(edit self, mural_id: Str) {
-  _ = @pictures.remove_range(:under(mural_id))
+  _ = @rasters.remove_range(:under(mural_id))
 }
 
-pub fn Drawings.count(self, mural_id: Str) -> Int { @pictures.count_under(mural_id) }
+pub fn Drawings.count(self, mural_id: Str) -> Int { @rasters.count_under(mural_id) }
 
 pub type Change = added | edited | removed
 
@@ -292,7 +292,7 @@ pub fn Drawings.all_changes(
   before: Drawings,
   is_allowed: fn(Str, Int, Change) -> Bool,
 ) -> Bool {
-  @pictures.all_changes(before.pictures, ((mural_id, number), was, now) => {
+  @rasters.all_changes(before.rasters, ((mural_id, number), was, now) => {
     change: Change = if was is none { :added } else if now is none { :removed } else { :edited }
     is_allowed(mural_id, number, change)
   })

@@ -7,11 +7,11 @@ import ./state { State }
 
 type Painted = Map<(Int, Int), Color>
 
-fn note_cells(edit painted: Painted, picture: Picture) {
-  for down, row in picture.rows {
+fn note_cells(edit painted: Painted, raster: Raster) {
+  for down, row in raster.rows {
     for across, cell in row {
       if cell is some(color) {
-        painted[(picture.area.x + across, picture.area.y + down)] = color
+        painted[(raster.area.x + across, raster.area.y + down)] = color
       }
     }
   }
@@ -51,7 +51,7 @@ fn check_views(state: State, painted: Painted) {
 fn gap(at: Int, start: Int, end: Int) -> Int { max(start - at, at + 1 - end) }
 
 // Continues one of the lines that reach each cell, and paints the other cells at random.
-fn random_drawing(edit rng: Rng, canvas: Picture, painted: Painted) -> Picture {
+fn random_drawing(edit rng: Rng, canvas: Raster, painted: Painted) -> Raster {
   var cells = Painted()
   note_cells(edit cells, canvas)
   for (x, y) in cells.keys() {
@@ -60,7 +60,7 @@ fn random_drawing(edit rng: Rng, canvas: Picture, painted: Painted) -> Picture {
     cells[(x, y)] = rng.choice(arriving) else u8(rng.below(3))
   }
 
-  Picture.of(canvas.area, (x, y) => cells.get((x, y)))
+  Raster.of(canvas.area, (x, y) => cells.get((x, y)))
 }
 
 test "artists see exactly the strips, and the design is what they drew" (seed: u64) {
@@ -75,7 +75,7 @@ test "artists see exactly the strips, and the design is what they drew" (seed: u
     easel = state.drawings.easel(own)
 
     var shown = Painted()
-    for strip in easel.strips { note_cells(edit shown, strip.picture) }
+    for strip in easel.strips { note_cells(edit shown, strip.raster) }
     expect shown == cells_near(painted, own.area(), plan.wall.strip_depth)
 
     drawing = random_drawing(edit rng, easel.canvas, painted)

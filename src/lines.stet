@@ -2,11 +2,11 @@
 // strips, so not even a refusal can tell an artist more.
 import ./geometry { Rect }
 import ./palette { Color, background }
-import ./picture { Picture }
+import ./raster { Raster }
 import ./wall { Wall }
 
 // A line of this color lies in a strip, straight across an edge from the cell.
-pub spec fn reaches(strips: [Picture], x: Int, y: Int, color: Color) -> Bool {
+pub spec fn reaches(strips: [Raster], x: Int, y: Int, color: Color) -> Bool {
   color != background and any strip in strips {
     strip.at(x, y - 1) == color
       or strip.at(x + 1, y) == color
@@ -16,7 +16,7 @@ pub spec fn reaches(strips: [Picture], x: Int, y: Int, color: Color) -> Bool {
 }
 
 // Each painted cell that a line reaches has that line's color, or at a corner, the other line's.
-pub spec fn continues(drawing: Picture, strips: [Picture]) -> Bool {
+pub spec fn continues(drawing: Raster, strips: [Raster]) -> Bool {
   every x: Int, y: Int, line: Color {
     if drawing.at(x, y) is some(color) and reaches(strips, x, y, line) {
       reaches(strips, x, y, color)
@@ -25,7 +25,7 @@ pub spec fn continues(drawing: Picture, strips: [Picture]) -> Bool {
 }
 
 // Returns the x and y of the first cell that fails to continue a line.
-pub fn first_break(drawing: Picture, strips: [Picture]) -> (Int, Int)? {
+pub fn first_break(drawing: Raster, strips: [Raster]) -> (Int, Int)? {
   claim (result is none) == continues(drawing, strips)
 
   drawing.area.first_cell_where((x, y) => {
@@ -35,17 +35,17 @@ pub fn first_break(drawing: Picture, strips: [Picture]) -> (Int, Int)? {
 }
 
 // The drawing that an artist starts from: all background, but for one cell of each arriving line.
-pub fn sketch(wall: Wall, area: Rect, strips: [Picture]) -> Picture {
+pub fn sketch(wall: Wall, area: Rect, strips: [Raster]) -> Raster {
   // Whatever the neighbors have drawn, there's a drawing that will be accepted.
   claim result.area == area and result.fits(wall) and continues(result, strips)
 
-  Picture.of(area, (x, y) => {
+  Raster.of(area, (x, y) => {
     if wall.is_paintable(x, y) { find_line(strips, x, y) else background } else { none }
   })
 }
 
 // Finds a line that reaches the cell, of the wanted color if one is given.
-fn find_line(strips: [Picture], x: Size, y: Size, wanted: Color? = none) -> Color? {
+fn find_line(strips: [Raster], x: Size, y: Size, wanted: Color? = none) -> Color? {
   claim if result is some(line) { reaches(strips, x, y, line) and line == (wanted else line) }
   claim if result is none {
     every line: Color { not reaches(strips, x, y, wanted else line) }

@@ -1,21 +1,21 @@
-// Pictures as clients send and get them: a text for each row, with a symbol for each cell.
+// Rasters as clients send and get them: a text for each row, with a symbol for each cell.
 part proofs/notation
 
 import error
 import ./geometry { Rect }
 import ./mural { Plan }
 import ./palette { Color, Paint, Palette }
-import ./picture { Picture }
+import ./raster { Raster }
 import ./refusal { Refusal }
 
 const opening: u8 = '#'
 
-// The rows have the symbol of each of the picture's cells, and nothing else.
-pub spec fn spells(rows: [Text], picture: Picture, palette: [Paint]) -> Bool {
-  area = picture.area
+// The rows have the symbol of each of the raster's cells, and nothing else.
+pub spec fn spells(rows: [Text], raster: Raster, palette: [Paint]) -> Bool {
+  area = raster.area
   are_as_large_as(rows, area) and every x: Int, y: Int {
     if area.has(x, y) {
-      stands_for(rows[y - area.y][x - area.x], picture.at(x, y), palette)
+      stands_for(rows[y - area.y][x - area.x], raster.at(x, y), palette)
     }
   }
 }
@@ -31,10 +31,10 @@ pub spec fn stands_for(symbol: u8, cell: Color?, palette: [Paint]) -> Bool {
   }
 }
 
-pub fn write(picture: Picture, palette: Palette) -> List<Text> {
-  claim spells(result, picture, palette)
+pub fn write(raster: Raster, palette: Palette) -> List<Text> {
+  claim spells(result, raster, palette)
 
-  picture.rows.map(row => write_row(row, palette))
+  raster.rows.map(row => write_row(row, palette))
 }
 
 fn write_row(row: [Color?], palette: Palette) -> Text {
@@ -63,7 +63,7 @@ pub spec fn is_well_written(rows: [Text], area: Rect, plan: Plan) -> Bool {
   }
 }
 
-pub fn read(rows: [Text], area: Rect, plan: Plan) -> Picture {
+pub fn read(rows: [Text], area: Rect, plan: Plan) -> Raster {
   claim if succeeds { result.area == area and result.fits(plan.wall) }
   claim if succeeds {
     spells(rows, result, plan.palette) and result.keeps_to(plan.palette)
@@ -95,7 +95,7 @@ pub fn read(rows: [Text], area: Rect, plan: Plan) -> Picture {
     }
   }
 
-  Picture.of(area, (x, y) => color_of(rows[y - area.y][x - area.x], plan.palette))
+  Raster.of(area, (x, y) => color_of(rows[y - area.y][x - area.x], plan.palette))
 }
 
 fn suits_cell(symbol: u8, x: Int, y: Int, plan: Plan) -> Bool {

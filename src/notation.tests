@@ -1,7 +1,7 @@
 import ./samples
 
 // Reads the second of two panels, whose middle cell is a window.
-fn read_panel(rows: List<Text>) -> Picture {
+fn read_panel(rows: List<Text>) -> Raster {
   plan = samples.plan(2, 1, [Rect { x: 4, y: 1, width: 1, height: 1 }])
   read(rows, Rect { x: 3, y: 0, width: 3, height: 3 }, plan)
 }

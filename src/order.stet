@@ -5,8 +5,8 @@ import ./cans { Purchase }
 import ./mural { Mural }
 import ./paint
 import ./palette { Paint, Palette }
-import ./picture { Picture }
 import ./pots { Kit }
+import ./raster { Raster }
 import ./supplies { Supplies, Terms }
 
 pub data ColorOrder {
@@ -36,7 +36,7 @@ pub spec fn ArtistOrder.ml_of(self, symbol: Str) -> Int {
 // Each panel's artist has an entry with just their panels, and just enough of each color for them.
 pub spec fn Order.has_enough_in_each_pot(
   self,
-  design: Picture,
+  design: Raster,
   mural: Mural,
   supplies: Supplies,
 ) -> Bool {
@@ -75,7 +75,7 @@ pub spec fn ColorOrder.is_well_bought(self, terms: Terms) -> Bool {
     and cans.nothing_is_cheaper(terms.cans, @needed_ml - @stock_ml, @price)
 }
 
-pub fn work_out(design: Picture, mural: Mural, supplies: Supplies, people: Members) -> Order {
+pub fn work_out(design: Raster, mural: Mural, supplies: Supplies, people: Members) -> Order {
   proved require design.fits(mural.plan.wall)
   claim result.has_enough_in_each_pot(design, mural, supplies)
   claim result.fills_the_pots(mural.plan.palette, supplies)

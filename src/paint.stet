@@ -1,22 +1,22 @@
 // How much of each color a design needs.
 import ./geometry { Rect }
 import ./mural { Plan }
-import ./picture { Picture }
+import ./raster { Raster }
 
-pub spec fn cells_of_color(design: Picture, color: Int) -> Int {
+pub spec fn cells_of_color(design: Raster, color: Int) -> Int {
   cells_of_color_in(design, design.area, color)
 }
 
-pub spec fn cells_of_color_in(design: Picture, area: Rect, color: Int) -> Int {
+pub spec fn cells_of_color_in(design: Raster, area: Rect, color: Int) -> Int {
   range_list(area.y, area.bottom()).sum(y => in_row(design, area.x, area.right(), y, color))
 }
 
-spec fn in_row(design: Picture, left: Int, right: Int, y: Int, color: Int) -> Int {
+spec fn in_row(design: Raster, left: Int, right: Int, y: Int, color: Int) -> Int {
   range_list(left, right).count(x => design.at(x, y) is some(used) and used == color)
 }
 
 // Returns the number of cells of each color, in the palette's order.
-pub fn count(design: Picture, plan: Plan) -> List<Int> {
+pub fn count(design: Raster, plan: Plan) -> List<Int> {
   proved require design.fits(plan.wall)
   claim result.size == plan.palette.size
   claim every color, cells in result { cells == cells_of_color(design, color) }
@@ -26,7 +26,7 @@ pub fn count(design: Picture, plan: Plan) -> List<Int> {
 }
 
 // The same for a part of the design, such as one panel.
-pub fn count_in(design: Picture, area: Rect, plan: Plan) -> List<Int> {
+pub fn count_in(design: Raster, area: Rect, plan: Plan) -> List<Int> {
   proved require design.fits(plan.wall)
   require design.area.encloses(area)
   claim result.size == plan.palette.size

@@ -64,13 +64,13 @@ fn describe(easel: Easel, own: OwnPanel) -> EaselReply {
   claim result.strips.size == easel.strips.size and every at, strip in easel.strips {
     sent = result.strips[at]
     sent.panel == strip.neighbor
-      and sent.area == strip.picture.area
-      and notation.spells(sent.rows, strip.picture, own.mural.plan.palette)
+      and sent.area == strip.raster.area
+      and notation.spells(sent.rows, strip.raster, own.mural.plan.palette)
   }
 
   claim every at, strip in easel.strips {
     every x: Int, y: Int {
-      if strip.picture.at(x, y) is some(color) {
+      if strip.raster.at(x, y) is some(color) {
         result.strips[at].shows(x, y, color, own.mural.plan.palette)
       }
     }
@@ -78,8 +78,8 @@ fn describe(easel: Easel, own: OwnPanel) -> EaselReply {
 
   palette = own.mural.plan.palette
   strips = easel.strips.map(strip => {
-    rows = notation.write(strip.picture, palette)
-    StripReply { side: strip.side, panel: strip.neighbor, area: strip.picture.area, rows }
+    rows = notation.write(strip.raster, palette)
+    StripReply { side: strip.side, panel: strip.neighbor, area: strip.raster.area, rows }
   })
 
   rows = notation.write(easel.canvas, palette)

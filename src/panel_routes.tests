@@ -21,11 +21,11 @@ test "the next wave is dealt when the last open panel is finished" with scenario
   })
 }
 
-// The rows of a panel of 17 by 16 that has this picture at `left` and `top`, and is otherwise
+// The rows of a panel of 17 by 16 that has this motif at `left` and `top`, and is otherwise
 // blank.
-fn on_blank_panel(left: Int, top: Int, picture: Str) -> List<Text> {
+fn on_blank_panel(left: Int, top: Int, motif: Str) -> List<Text> {
   var rows = List.filled(16, ".".repeat(17))
-  for down, row in picture.words().list() {
+  for down, row in motif.words().list() {
     rows[top + down] = (".".repeat(left) + row).pad_end(17, '.')
   }
 

@@ -2,7 +2,7 @@
 import ./mural { Mural }
 import ./paint
 import ./palette { background }
-import ./picture { Picture }
+import ./raster { Raster }
 import ./supplies { Supplies }
 
 // An artist's panels, and the size of their pot of each color, in the palette's order.
@@ -10,7 +10,7 @@ pub data Kit { artist: Text, panels: List<Int>, pots_ml: List<Int> }
 
 // The cells that one panel has of this color, counted once for each coat, with any base coats.
 pub spec fn work_in(
-  design: Picture,
+  design: Raster,
   mural: Mural,
   supplies: Supplies,
   number: Int,
@@ -35,7 +35,7 @@ pub spec fn is_just_enough(
   ml: Int,
   panels: [Int],
   color: Int,
-  design: Picture,
+  design: Raster,
   mural: Mural,
   supplies: Supplies,
 ) -> Bool {
@@ -45,7 +45,7 @@ pub spec fn is_just_enough(
   covers(ml, work, coverage, supplies) and not covers(ml - 1, work, coverage, supplies)
 }
 
-pub spec fn Kit.is_right(self, design: Picture, mural: Mural, supplies: Supplies) -> Bool {
+pub spec fn Kit.is_right(self, design: Raster, mural: Mural, supplies: Supplies) -> Bool {
   mural.are_panels_of(@panels, @artist)
     and @pots_ml.size == mural.plan.palette.size
     and every color, ml in @pots_ml {
@@ -54,7 +54,7 @@ pub spec fn Kit.is_right(self, design: Picture, mural: Mural, supplies: Supplies
 }
 
 // Returns a kit for each artist, in the order of their lowest panels.
-pub fn kits_for(design: Picture, mural: Mural, supplies: Supplies) -> List<Kit> {
+pub fn kits_for(design: Raster, mural: Mural, supplies: Supplies) -> List<Kit> {
   proved require design.fits(mural.plan.wall)
   claim every kit in result { kit.is_right(design, mural, supplies) }
   claim every panel in mural.panels { result.any(kit => kit.artist == panel.artist) }
@@ -64,7 +64,7 @@ pub fn kits_for(design: Picture, mural: Mural, supplies: Supplies) -> List<Kit> 
     .map(artist => kit_of(artist, design, mural, supplies))
 }
 
-fn kit_of(artist: Str, design: Picture, mural: Mural, supplies: Supplies) -> Kit {
+fn kit_of(artist: Str, design: Raster, mural: Mural, supplies: Supplies) -> Kit {
   proved require design.fits(mural.plan.wall)
   claim result.artist == artist and result.is_right(design, mural, supplies)
 
@@ -88,7 +88,7 @@ fn kit_of(artist: Str, design: Picture, mural: Mural, supplies: Supplies) -> Kit
   Kit { artist, panels, pots_ml }
 }
 
-fn coated_cells(design: Picture, mural: Mural, supplies: Supplies, number: Int) -> List<Int> {
+fn coated_cells(design: Raster, mural: Mural, supplies: Supplies, number: Int) -> List<Int> {
   proved require design.fits(mural.plan.wall)
   claim result.size == mural.plan.palette.size
   claim every color, cells in result {

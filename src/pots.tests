@@ -27,10 +27,10 @@ test "the least speck takes a milliliter, and an exact amount takes no more" {
   expect pot_ml(8, 8, samples.supplies()) == 275
 }
 
-fn random_design(edit rng: Rng, mural: Mural) -> Picture {
+fn random_design(edit rng: Rng, mural: Mural) -> Raster {
   wall = mural.plan.wall
   colors = List.filled_by(wall.area().width * wall.area().height, _ => u8(rng.below(3)))
-  Picture.of(wall.area(), (x, y) => {
+  Raster.of(wall.area(), (x, y) => {
     if wall.is_paintable(x, y) { colors[y * wall.area().width + x] } else { none }
   })
 }
@@ -60,7 +60,7 @@ fn random_supplies(edit rng: Rng) -> Supplies {
 }
 
 // A slow model, which paints the artist's cells one by one, and then fills the pot drop by drop.
-fn slow_pot_ml(design: Picture, mural: Mural, supplies: Supplies, artist: Str, color: Int) -> Int {
+fn slow_pot_ml(design: Raster, mural: Mural, supplies: Supplies, artist: Str, color: Int) -> Int {
   var coats: Int = supplies.coats, coverage: Int = supplies.coverage, painted_mm2 = 0
   for own in supplies.colors.filter(own => own.symbol == mural.plan.palette[color].symbol) {
     coats = own.coats else coats

@@ -4,7 +4,7 @@ import server/members { Members }
 import ./access { Visit }
 import ./notation
 import ./panel_routes
-import ./picture { Picture }
+import ./raster { Raster }
 import ./state { State }
 import ./unveiling_routes { Unveiling }
 
@@ -20,7 +20,7 @@ pub fn the_sketch_is_accepted(edit state: State, artist: Str, id: Str, number: I
   proof if access.visit(state, artist, id) returns visit {
     if visit.own_panel(number) returns own {
       if state.drawings.easel(own) returns easel {
-        notation.rows_spell_one_picture(sketch, easel.canvas, own.mural.plan)
+        notation.rows_spell_one_raster(sketch, easel.canvas, own.mural.plan)
       }
     }
   }
@@ -47,7 +47,7 @@ pub fn the_artists_can_unveil(edit state: State, people: Members, artist: Str, i
 }
 
 // Joining a wall never finds a drawing missing, or a paintable cell without a color.
-pub fn joining_never_panics(state: State, visit: Visit) -> Picture {
+pub fn joining_never_panics(state: State, visit: Visit) -> Raster {
   proved require state.is_valid() and state.murals.row(visit.mural_id) == visit.mural
   claim never panics
 

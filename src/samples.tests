@@ -4,7 +4,7 @@ import ./cans { Can }
 import ./geometry { Rect, Slot }
 import ./mural { Mural, Plan }
 import ./palette { Paint, Palette }
-import ./picture { Picture }
+import ./raster { Raster }
 import ./supplies { Supplies }
 import ./wall { Wall }
 
@@ -51,10 +51,10 @@ pub fn supplies() -> Supplies {
   Supplies { cell_mm: 500, coats: 2, coverage: 8, spare_percent: 10, cans }
 }
 
-// A picture in the symbols of `colors`, with its top left cell at `left` and `top`.
-pub fn drawn(left: Int, top: Int, rows: [Str]) -> Picture {
+// A raster in the symbols of `colors`, with its top left cell at `left` and `top`.
+pub fn drawn(left: Int, top: Int, rows: [Str]) -> Raster {
   area = Rect { x: left, y: top, width: rows[0].size, height: rows.size }
-  Picture.of(area, (x, y) => ".rb".find(rows[y - top][x - left]).map(at => u8(at)))
+  Raster.of(area, (x, y) => ".rb".find(rows[y - top][x - left]).map(at => u8(at)))
 }
 
 // A new mural, whose plan hasn't been through the checks in planning.stet.

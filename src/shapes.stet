@@ -3,7 +3,7 @@ import json { Json }
 import ./geometry { Slot }
 import ./mural { Mural }
 import ./palette { Color, background }
-import ./picture { Picture }
+import ./raster { Raster }
 
 // Cells that lie side by side in one row, from x rightward.
 pub data Run is Json { x: Int, y: Int, length: Int }
@@ -18,7 +18,7 @@ pub data Shape {
 }
 
 // Returns the shapes that have more than one artist, largest first and otherwise in reading order.
-pub fn spanning(design: Picture, mural: Mural) -> List<Shape> {
+pub fn spanning(design: Raster, mural: Mural) -> List<Shape> {
   var panel_numbers = Map<Slot, Int>()
   for number, panel in mural.panels { panel_numbers[panel.slot] = number }
 

@@ -97,7 +97,7 @@ test "tracing matches a slow model, in every detail and in order" (seed: u64) {
   choices: [Color?; 4] = [0, 1, 2, none]
   kinds = 2 + rng.below(3)
   chosen = List.filled_by(area.width * area.height, _ => choices[rng.below(kinds)])
-  design = Picture.of(area, (x, y) => {
+  design = Raster.of(area, (x, y) => {
     if wall.is_paintable(x, y) { chosen[y * area.width + x] } else { none }
   })
 

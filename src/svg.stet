@@ -2,7 +2,7 @@
 import markup
 import ./mural { Plan }
 import ./palette { Color, Paint }
-import ./picture { Picture }
+import ./raster { Raster }
 import ./wall { Wall }
 
 const gray = "#cccccc"
@@ -15,22 +15,22 @@ pub data Svg { width: Int, height: Int, stretches: List<Stretch> }
 pub spec fn Stretch.has(self, x: Int, y: Int) -> Bool { @y == y and @x <= x < @x + @width }
 
 // Each paintable cell is in a stretch with its fill, no other cell is in any, and none overlap.
-pub spec fn Svg.shows(self, picture: Picture, plan: Plan) -> Bool {
+pub spec fn Svg.shows(self, raster: Raster, plan: Plan) -> Bool {
   area = plan.wall.area()
   @width == area.width
     and @height == area.height
-    and are_true_to(@stretches, picture, plan)
+    and are_true_to(@stretches, raster, plan)
     and are_longest_and_in_order(@stretches)
     and cover_up_to(@stretches, plan.wall, 0, area.height)
 }
 
-spec fn are_true_to(stretches: [Stretch], picture: Picture, plan: Plan) -> Bool {
+spec fn are_true_to(stretches: [Stretch], raster: Raster, plan: Plan) -> Bool {
   every stretch in stretches {
     stretch.width >= 1 and every x: Int, y: Int {
       if stretch.has(x, y) {
         plan.wall.area().has(x, y)
           and plan.wall.is_paintable(x, y)
-          and is_fill_of(stretch.fill, picture.at(x, y), plan.palette)
+          and is_fill_of(stretch.fill, raster.at(x, y), plan.palette)
       }
     }
   }
@@ -69,24 +69,24 @@ spec fn cover_up_to(stretches: [Stretch], wall: Wall, next_x: Int, next_y: Int) 
 
 pub proof fn only_paintable_cells_are_covered_and_once(
   svg: Svg,
-  picture: Picture,
+  raster: Raster,
   plan: Plan,
   x: Int,
   y: Int,
 ) {
-  require svg.shows(picture, plan)
+  require svg.shows(raster, plan)
   claim svg.stretches.count(stretch => stretch.has(x, y))
     == if plan.wall.area().has(x, y) and plan.wall.is_paintable(x, y) { 1 } else { 0 }
 }
 
-// A paintable cell that has no color in the picture is gray.
-pub fn Svg.of(picture: Picture, plan: Plan) -> Svg {
-  claim result.shows(picture, plan)
+// A paintable cell that has no color in the raster is gray.
+pub fn Svg.of(raster: Raster, plan: Plan) -> Svg {
+  claim result.shows(raster, plan)
 
   area = plan.wall.area()
   var stretches = List<Stretch>()
   for y in 0..area.height {
-    invariant are_true_to(stretches, picture, plan) and are_longest_and_in_order(stretches)
+    invariant are_true_to(stretches, raster, plan) and are_longest_and_in_order(stretches)
 
     // The stretches cover the rows above.
     invariant cover_up_to(stretches, plan.wall, 0, y)
@@ -95,13 +95,13 @@ pub fn Svg.of(picture: Picture, plan: Plan) -> Svg {
     invariant every stretch in stretches { stretch.y < y }
 
     for x in 0..area.width {
-      invariant are_true_to(stretches, picture, plan) and are_longest_and_in_order(stretches)
+      invariant are_true_to(stretches, raster, plan) and are_longest_and_in_order(stretches)
       invariant cover_up_to(stretches, plan.wall, x, y)
       invariant every stretch in stretches { stretch.ends_by(x, y) }
 
       if not plan.wall.is_paintable(x, y) { continue }
 
-      fill: Str = if picture.at(x, y) is some(color) { plan.palette[color].hex } else { gray }
+      fill: Str = if raster.at(x, y) is some(color) { plan.palette[color].hex } else { gray }
       if edit stretches.last() is some(last) and last.runs_on(x, y, fill) {
         last.width += 1
       } else {

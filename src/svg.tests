@@ -20,8 +20,8 @@ test "the document holds only rectangles, which stop at a window" {
 }
 
 test "a stretch runs on while its fill is written the same, even into the gray" {
-  picture = drawn(0, 0, [".rb???", "??????", "??????"])
-  svg = Svg.of(picture, with_hexes(samples.plan(2, 1), ["#CCCCCC", "#cccccc", "#cccccc"]))
+  raster = drawn(0, 0, [".rb???", "??????", "??????"])
+  svg = Svg.of(raster, with_hexes(samples.plan(2, 1), ["#CCCCCC", "#cccccc", "#cccccc"]))
   expect svg.stretches.filter(stretch => stretch.y == 0) == [
     Stretch { x: 0, y: 0, width: 1, fill: "#CCCCCC" },
     Stretch { x: 1, y: 0, width: 5, fill: "#cccccc" },
@@ -74,7 +74,7 @@ test "the stretches match a slow model, in order" (seed: u64) {
   }
 
   plan = with_hexes(samples.plan_on(wall), hexes)
-  svg = Svg.of(Picture.of(area, (x, y) => colors.get((x, y))), plan)
+  svg = Svg.of(Raster.of(area, (x, y) => colors.get((x, y))), plan)
   expect svg.stretches == model_stretches(fills, area)
   expect svg.width == area.width and svg.height == area.height
 }

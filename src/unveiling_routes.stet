@@ -9,7 +9,7 @@ import ./mural { Mural }
 import ./notation
 import ./paint
 import ./palette { Paint }
-import ./picture { Picture }
+import ./raster { Raster }
 import ./shapes { Run }
 import ./state { State, database }
 
@@ -95,7 +95,7 @@ pub fn unveiling(state: State, people: Members, member_id: Str, id: Str) -> Unve
   describe(state.drawings.design(visit), visit.mural, people)
 }
 
-fn describe(design: Picture, mural: Mural, people: Members) -> Unveiling {
+fn describe(design: Raster, mural: Mural, people: Members) -> Unveiling {
   spec wall = mural.plan.wall
   proved require design.area == wall.area() and design.fits(wall)
   claim notation.spells(result.rows, design, mural.plan.palette)

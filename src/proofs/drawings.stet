@@ -13,14 +13,14 @@ proof fn strips_have_the_saved_colors(
   require drawings.agree_with(own.mural_id, own.mural), drawings.are_the_strips(strips, own)
   require is_along_edge(x, y, own.area(), own.mural.plan.wall.strip_depth)
   claim drawings.has_color(own, x, y, color)
-    == any picture in pictures_of(strips) { picture.at(x, y) == color }
+    == any raster in rasters_of(strips) { raster.at(x, y) == color }
 }
 
 proof fn strips_have_the_saved_lines(drawings: Drawings, own: OwnPanel, strips: [Strip]) {
   require drawings.agree_with(own.mural_id, own.mural), drawings.are_the_strips(strips, own)
   claim every x: Int, y: Int, line: Color {
     if own.area().has(x, y) {
-      drawings.line_reaches(own, x, y, line) == lines.reaches(pictures_of(strips), x, y, line)
+      drawings.line_reaches(own, x, y, line) == lines.reaches(rasters_of(strips), x, y, line)
     }
   } by {
     strips_have_the_saved_colors(drawings, own, strips, x, y - 1, line)
@@ -69,24 +69,24 @@ pub proof fn same_edges_make_the_same_easel(first: Drawings, second: Drawings, o
 
   prove every side: Side { identical(first.strip(own, side), second.strip(own, side)) } by {
     if first.strip(own, side) is some(a) and second.strip(own, side) is some(b) {
-      prove a.neighbor == b.neighbor and a.picture.area == b.picture.area
-      prove every x: Int, y: Int { picture.agree_at(a.picture, b.picture, x, y) } by {
-        prove if a.picture.area.has(x, y) {
+      prove a.neighbor == b.neighbor and a.raster.area == b.raster.area
+      prove every x: Int, y: Int { raster.agree_at(a.raster, b.raster, x, y) } by {
+        prove if a.raster.area.has(x, y) {
           first.color_at(id, a.neighbor, x, y) == second.color_at(id, a.neighbor, x, y)
         }
       }
 
-      picture.same_cells_make_the_same_picture(a.picture, b.picture)
+      raster.same_cells_make_the_same_raster(a.raster, b.raster)
     }
   }
 
-  if first.pictures.row((id, own.number)) is some(a)
-      and second.pictures.row((id, own.number)) is some(b) {
-    prove every x: Int, y: Int { picture.agree_at(a, b, x, y) } by {
+  if first.rasters.row((id, own.number)) is some(a)
+      and second.rasters.row((id, own.number)) is some(b) {
+    prove every x: Int, y: Int { raster.agree_at(a, b, x, y) } by {
       prove first.color_at(id, own.number, x, y) == second.color_at(id, own.number, x, y)
     }
 
-    picture.same_cells_make_the_same_picture(a, b)
+    raster.same_cells_make_the_same_raster(a, b)
   }
 }
 
@@ -94,8 +94,8 @@ pub proof fn same_cells_make_the_same_design(
   first: Drawings,
   second: Drawings,
   visit: Visit,
-  a: Picture,
-  b: Picture,
+  a: Raster,
+  b: Raster,
 ) {
   spec id = visit.mural_id
   spec wall = visit.mural.plan.wall
@@ -109,7 +109,7 @@ pub proof fn same_cells_make_the_same_design(
 
   claim identical(a, b)
 
-  prove every x: Int, y: Int { picture.agree_at(a, b, x, y) } by {
+  prove every x: Int, y: Int { raster.agree_at(a, b, x, y) } by {
     prove every number, panel in visit.mural.panels {
       if wall.area_of(panel.slot).has(x, y) { a.at(x, y) == b.at(x, y) }
     } by {
@@ -117,15 +117,15 @@ pub proof fn same_cells_make_the_same_design(
     }
   }
 
-  picture.same_cells_make_the_same_picture(a, b)
+  raster.same_cells_make_the_same_raster(a, b)
 }
 
 pub proof fn same_sights_make_the_same_wall(
   first: Drawings,
   second: Drawings,
   visit: Visit,
-  a: Picture,
-  b: Picture,
+  a: Raster,
+  b: Raster,
 ) {
   spec id = visit.mural_id
 
@@ -142,7 +142,7 @@ pub proof fn same_sights_make_the_same_wall(
     first.has_visible_color(visit, x, y, color) == second.has_visible_color(visit, x, y, color)
   }
 
-  prove every x: Int, y: Int { picture.agree_at(a, b, x, y) } by {
+  prove every x: Int, y: Int { raster.agree_at(a, b, x, y) } by {
     if a.at(x, y) is some(color) { prove first.has_visible_color(visit, x, y, color) }
     if b.at(x, y) is some(color) { prove second.has_visible_color(visit, x, y, color) }
   }
@@ -152,8 +152,8 @@ pub proof fn same_sights_make_the_same_wall(
 pub proof fn unveiled_view_is_the_design(
   drawings: Drawings,
   visit: Visit,
-  view: Picture,
-  design: Picture,
+  view: Raster,
+  design: Raster,
 ) {
   spec id = visit.mural_id
   spec wall = visit.mural.plan.wall
@@ -166,7 +166,7 @@ pub proof fn unveiled_view_is_the_design(
 
   claim identical(view, design)
 
-  prove every x: Int, y: Int { picture.agree_at(view, design, x, y) } by {
+  prove every x: Int, y: Int { raster.agree_at(view, design, x, y) } by {
     if view.at(x, y) is some(color) {
       prove drawings.has_visible_color(visit, x, y, color) and design.at(x, y) == color
     }

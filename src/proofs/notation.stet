@@ -33,16 +33,16 @@ proof fn well_written_rows_are_ascii(rows: [Text], area: Rect, plan: Plan) {
   }
 }
 
-// No two colors have the same symbol, so the rows that were written of a picture are read as it.
-pub proof fn rows_spell_one_picture(rows: [Text], written: Picture, plan: Plan) {
+// No two colors have the same symbol, so the rows that were written of a raster are read as it.
+pub proof fn rows_spell_one_raster(rows: [Text], written: Raster, plan: Plan) {
   require spells(rows, written, plan.palette), written.fits(plan.wall)
   claim is_well_written(rows, written.area, plan)
-  claim every other: Picture {
+  claim every other: Raster {
     if other.area == written.area and other.fits(plan.wall) and spells(rows, other, plan.palette) {
       identical(other, written)
     }
   } by {
     palette.symbols_differ(plan.palette)
-    picture.same_cells_make_the_same_picture(other, written)
+    raster.same_cells_make_the_same_raster(other, written)
   }
 }
