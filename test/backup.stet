@@ -1,20 +1,12 @@
 // Backs up a finished mural and restores it, by running the commands that README.md shows.
 import exec
-import json { Json }
 import web
+import ./helpers/murals { Wall, put }
 import ./helpers/program
 
 const readme = embed "../README.md"
 
-const plan = `{"title": "River", "artists": ["ann", "bo"],`
-  + `"wall": {"columns": 2, "rows": 1, "panel_width": 5, "panel_height": 3},`
-  + `"palette": [{"symbol": ".", "name": "plaster", "hex": "#f4efe6"},`
-  + `{"symbol": "b", "name": "blue", "hex": "#00798c"}]}`
-
-const drawing = `{"rows": [".....", "bbbbb", "....."]}`
 const supplies = `{"cell_mm": 500, "coats": 2, "coverage": 8, "cans": [{"ml": 250, "price": 600}]}`
-
-data Mural is Json { id: Text }
 
 // The first block of commands under this heading.
 fn commands_under(heading: Str) -> Text {
@@ -30,8 +22,6 @@ fn sh(commands: Str) -> Bool {
   exec.run(exec.any_shell("sh", commands), options, timeout: 30s).code() == 0
 }
 
-fn put(body: Str) -> web.Request { web.Request { method: "PUT", body: :json(body) } }
-
 // The design, the picture and the order, as each of the crew gets them.
 fn replies(id: Str) -> List<List<u8>> {
   ["ann", "bo"].flat_map(name => {
@@ -40,21 +30,16 @@ fn replies(id: Str) -> List<List<u8>> {
   })
 }
 
-fn stop(server: exec.Child) {
-  if exec.stop(server, :term, 10s) is not :exited(0) { panic("the server didn't stop cleanly") }
-}
-
 fn main() {
   (back_up, restore) = (commands_under("Backing up"), commands_under("Restoring"))
   var server = program.start()
-  (ann, bo) = (program.sign_up("ann"), program.sign_up("bo"))
-  id = ann.post_json<Mural>("/murals", plan).id
-  _ = ann.request("/murals/{id}/panels/0", put(drawing))
-  _ = bo.request("/murals/{id}/panels/1", put(drawing))
-  _ = ann.post("/murals/{id}/unveiling", :empty)
-  _ = ann.request("/murals/{id}/supplies", put(supplies))
+  crew = murals.sign_up_crew()
+  id = crew.plan(Wall { columns: 2, rows: 1, panel_width: 5, panel_height: 3 })
+  crew.draw_every_panel(id, _ => [".....", "bbbbb", "....."])
+  _ = crew.unveil(id)
+  _ = crew.ann.request("/murals/{id}/supplies", put(supplies))
   before = replies(id)
-  stop(server)
+  program.stop(server)
   if not sh(back_up) { panic("the backup failed") }
 
   // Neither the server nor a backup may take a missing or an empty folder for the data.
@@ -74,6 +59,6 @@ fn main() {
     server = program.start([exec.EnvVar { name: "DATA_THERE", value: "1" }])
     if replies(id) != before { panic("the restored mural isn't the same") }
     _ = program.log_in("ann").request("/murals/{id}", web.Request { method: "DELETE" })
-    stop(server)
+    program.stop(server)
   }
 }

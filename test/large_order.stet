@@ -1,21 +1,14 @@
 // Orders the most paint that the limits allow on the built server.
-import exec
 import json { Json }
 import web
+import ./helpers/murals { Wall, put }
 import ./helpers/program
 
-data Panel { number: Int, artist: Text, status: Text }
-data Mural is Json { id: Text, panels: List<Panel> }
 data Purchase { ml: Int, count: Int }
 data Color { needed_ml: Int, cans: List<Purchase>, price: Int, left_ml: Int }
 data Pot { ml: Int }
 data Artist { pots: List<Pot> }
 data Order is Json { colors: List<Color>, artists: List<Artist> }
-
-const plan = `{"title": "Plain", "artists": ["ann", "bo"],`
-  + `"wall": {"columns": 32, "rows": 32, "panel_width": 16, "panel_height": 16},`
-  + `"palette": [{"symbol": ".", "name": "white", "hex": "#ffffff"},`
-  + `{"symbol": "r", "name": "red", "hex": "#ff0000"}]}`
 
 data Can is Json { ml: Int, price: Int }
 
@@ -30,8 +23,6 @@ fn supplies(cell_mm: Int, offers: [(Int, Int)]) -> Text {
     .finish()
 }
 
-fn put(body: Str) -> web.Request { web.Request { method: "PUT", body: :json(body) } }
-
 fn timed_order(member: web.Client, id: Str) -> Order {
   began = Clock.monotonic()
   order = member.get_json<Order>("/murals/{id}/order")
@@ -41,22 +32,12 @@ fn timed_order(member: web.Client, id: Str) -> Order {
 
 fn main() {
   server = program.start()
-  var artists = Map<Text, web.Client>()
-  for name in ["ann", "bo"] { artists[name] = program.sign_up(name) }
+  crew = murals.sign_up_crew()
+  id = crew.plan(Wall { columns: 32, rows: 32, panel_width: 16, panel_height: 16 })
+  crew.draw_every_panel(id, _ => List.filled(16, ".".repeat(16)))
+  _ = crew.unveil(id)
 
-  ann = artists["ann"]
-  var mural = ann.post_json<Mural>("/murals", plan)
-  id = mural.id
-  drawing = json.object().put("rows", List.filled(16, ".".repeat(16))).finish()
-  while mural.panels.any(panel => panel.status == "open") {
-    for panel in mural.panels.filter(panel => panel.status == "open") {
-      _ = artists[panel.artist].request("/murals/{id}/panels/{panel.number}", put(drawing))
-    }
-
-    mural = ann.get_json<Mural>("/murals/{id}")
-  }
-
-  _ = ann.post("/murals/{id}/unveiling", :empty)
+  ann = crew.ann
   path: Url = "/murals/{id}/supplies"
   gallons = [(237, 899), (473, 1499), (946, 2399), (3785, 5999), (18927, 24999)]
   _ = ann.request(path, put(supplies(61, gallons)))
@@ -76,5 +57,5 @@ fn main() {
   _ = ann.request(path, put(supplies(61, [50, 51, 53, 57, 59].map(ml => (ml, ml)))))
   if timed_order(ann, id).colors[0].left_ml != 0 { panic("a cheaper mix was enough") }
 
-  _ = exec.stop(server, :term, 10s)
+  program.stop(server)
 }

@@ -1,31 +1,21 @@
 // Finishes a mural whose strips are deeper than a new plan's may be. The server saved old_data/
 // before it had that limit. Ann and Bo share two panels of 5 by 5, with strips 2 deep, and Ann has
 // drawn the first. It knew nothing of supplies either, so this goes on to the paint order.
-import exec
-import io
 import json { Json }
 import web
+import ./helpers/murals { Easel, Rect, Strip, put }
 import ./helpers/program
 
 const old_data = embed "old_data/"
 
-data Rect { x: Int, y: Int, width: Int, height: Int }
-data Strip { side: Text, area: Rect, rows: List<Text> }
-data Easel is Json { rows: List<Text>, strips: List<Strip> }
-data Summary { id: Text }
-data Murals is Json { murals: List<Summary> }
-data Unveiling is Json { rows: List<Text>, paintable_cells: Int }
 data Order is Json { total_price: Int }
 
 fn main() {
-  io.make_folders("data")
-  for (name, contents) in old_data { io.save("data/{name}", contents) }
-  server = program.start()
-  (ann, bo) = (program.log_in("ann"), program.log_in("bo"))
-  id = bo.get_json<Murals>("/murals").murals[0].id
+  server = program.start_on(old_data)
+  crew = murals.log_in_crew()
+  (ann, bo, id) = (crew.ann, crew.bo, crew.first_mural_id())
 
-  panel: Url = "/murals/{id}/panels/1"
-  easel = bo.get_json<Easel>(panel)
+  easel = bo.get_json<Easel>("/murals/{id}/panels/1")
   area = Rect { x: 3, y: 0, width: 2, height: 5 }
   if easel.strips != [Strip { side: "left", area, rows: ["..", "b.", "rr", "..", ".."] }] {
     panic("the strip isn't as it was planned")
@@ -39,11 +29,10 @@ fn main() {
     panic("the picture doesn't show just the strip")
   }
 
-  sketch = json.object().put("rows", easel.rows).finish()
-  _ = bo.request(panel, web.Request { method: "PUT", body: :json(sketch) })
-  wall = ann.post("/murals/{id}/unveiling", :empty).parse_json<Unveiling>()
+  crew.draw_every_panel(id, open => open.rows)
+  wall = crew.unveil(id)
   rows: List<Text> = ["bbb.......", "bbbb......", "bbbrrr....", "bbb.......", "bbb......."]
-  if wall != Unveiling { rows, paintable_cells: 50 } { panic("the wall isn't what they drew") }
+  if wall.rows != rows or wall.paintable_cells != 50 { panic("the wall isn't what they drew") }
 
   order: Url = "/murals/{id}/order"
   refused = bo.send(order, web.Request {})
@@ -51,8 +40,8 @@ fn main() {
 
   // Each cell takes one can.
   supplies = `{"cell_mm": 1000, "coats": 1, "coverage": 10, "cans": [{"ml": 100, "price": 3}]}`
-  _ = ann.request("/murals/{id}/supplies", web.Request { method: "PUT", body: :json(supplies) })
+  _ = ann.request("/murals/{id}/supplies", put(supplies))
   if bo.get_json<Order>(order).total_price != 150 { panic("the order is wrong") }
 
-  _ = exec.stop(server, :term, 10s)
+  program.stop(server)
 }

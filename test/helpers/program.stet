@@ -1,7 +1,9 @@
 // Steps for the scripts that run the built server, whose path is in PROGRAM.
 import exec
+import io
 import json { Json }
 import settings
+import unix
 import web
 
 // Starts the server, and waits until it says that it's ready.
@@ -17,6 +19,25 @@ pub fn start(variables: List<exec.EnvVar> = []) -> exec.Child {
   :started(server) = exec.start(program, options) else panic("the server didn't start")
   if Exec.stream(server, :output)?.next() is none { panic("the server didn't start") }
   server
+}
+
+// Starts the server on a copy of the data that an earlier one saved.
+pub fn start_on(old_data: [(Str, [u8])]) -> exec.Child {
+  io.make_folders("data")
+  for (name, contents) in old_data { io.save("data/{name}", contents) }
+  start()
+}
+
+pub fn stop(server: exec.Child) {
+  // On Windows, :term is a kill.
+  if exec.stop(server, :term, 10s) is not :exited(0) and Process.system() is not :windows {
+    panic("the server didn't stop cleanly")
+  }
+}
+
+pub fn kill_and_restart(server: exec.Child) -> exec.Child {
+  _ = exec.stop(server, :kill, 0s)
+  start()
 }
 
 data Login is Json { name: Text, password: Text }
