@@ -226,12 +226,12 @@ The proofs trust the library's sign-in and store, and they share these gaps, whi
 - Tracing shapes, against a slow model that compares all of each shape, on random walls with panels left out.
 - Ties between mixes of cans, against a slow model that ranks every mix.
 - That the slowest order takes under two seconds (test/large_order.stet). It takes about 0.3 s alone, and longer if many share a core. That drawings don't wait for it was only measured by hand.
-- That the largest walls' pictures take under two seconds (test/large_picture.stet and test/run.stet). The slowest takes about 0.1 s. That drawings don't wait for it was only measured by hand.
+- That the largest walls' pictures take under two seconds (test/large_picture.stet and test/largest_wall_outlasts_a_kill.stet). The slowest takes about 0.1 s. That drawings don't wait for it was only measured by hand.
 - How even the shares are, against a slow model that tries every way for two artists to share their panels, on every wall of twelve places and on larger random ones.
 - Finding an artist for every panel, and opening one panel for each artist in a wave.
 - Who may read a mural's plan, progress and supplies, and that no route mixes two crews' murals.
 - That no route at all tells what's beyond a strip, by playing a scene in two worlds. The scenes have strips 1 and 2 deep, a corner, hand-overs, a stand-in and a finished wall.
 - That a repeated plan makes one mural, and that the responses stored for idempotency keys are small and keep nothing of a mural but its id.
-- That data saved before the limit on strips still opens, and its mural can be pictured and finished, and its paint ordered (test/old_mural.stet). So does a mural with a blank title and uneven shares, which keeps both (test/old_plan.stet).
+- That data saved before the limit on strips still opens, and its mural can be pictured and finished, and its paint ordered (test/old_deep_strips_still_work.stet). So does a mural with a blank title and uneven shares, which keeps both (test/old_names_and_shares_are_kept.stet).
 - That the commands above back up and restore a mural, and that `DATA_THERE=1` stops a start without data. test/backup.stet runs them as they're written here.
-- Requests that race, and surviving crashes and disk faults. test/run.stet paints the largest wall on the built server.
+- Requests that race, and surviving crashes and disk faults. test/largest_wall_outlasts_a_kill.stet paints the largest wall on the built server.
