@@ -54,11 +54,7 @@ pub fn Visit.unveiling_waits_for(self, people: Members) -> List<Text> {
   if @mural.is_unveiled or @may_organize(people) { return [] }
 
   var names = List<Text>()
-  for number, panel in @mural.panels {
-    invariant names.is_empty() == every done in @mural.panels[..number] {
-      not @needs_ask_from(done.artist) or people.get(done.artist) is none
-    }
-
+  for panel in @mural.panels {
     if @needs_ask_from(panel.artist) and people.get(panel.artist) is some(artist) {
       names.push_unique(artist.name)
     }

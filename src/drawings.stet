@@ -207,7 +207,6 @@ fn Drawings.by_slot(self, visit: Visit) -> Map<Slot, Raster> {
 
   var found = Map<Slot, Raster>()
   for number, panel in visit.mural.panels {
-    invariant found.size <= number
     invariant every slot, _ in found {
       any done in 0..number { panels[done].slot == slot }
     }

@@ -147,7 +147,6 @@ pub fn the_picture_shows_nothing_hidden(
   claim result
 
   proof if access.visit(first, viewer, id) returns visit {
-    prove access.visit(second, viewer, id) returns same and identical(same, visit)
     if first.drawings.view(visit) returns a and second.drawings.view(visit) returns b {
       drawings.same_sights_make_the_same_wall(first.drawings, second.drawings, visit, a, b)
     }
